@@ -1,0 +1,23 @@
+// What the workshop wants cut, what it has to cut from, and its saw.
+import csv
+
+pub type Millimetres = Decimal(2)
+
+// These two ranges are far beyond any workshop's, and keep a length times a count within 64 bits.
+pub type Length = Millimetres where 0 < it <= 1_000_000, "must be above 0 and at most 1000000"
+pub type Count = Int where 0 <= it <= 1_000_000_000, "must be from 0 to 1000000000"
+
+pub type LengthOrZero = Millimetres where 0 <= it <= 1_000_000, "must be from 0 to 1000000"
+pub type Material = Text where not it.is_empty(), "can't be blank"
+pub type Kind = bar | offcut
+
+pub data Order { material: Material, length: Length, quantity: Count, label: Text = "" }
+
+// One row of the rack: `count` full bars or offcuts that are all alike.
+pub data Stock { material: Material, kind: Kind, length: Length, count: Count }
+
+// `kerf` is the width of the blade's cut, and `keep` the shortest remainder that's worth saving.
+pub data Saw { kerf: LengthOrZero, keep: Length }
+
+pub Order is csv.Csv
+pub Stock is csv.Csv

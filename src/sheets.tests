@@ -1,0 +1,46 @@
+import csv
+
+test "orders are read by their columns' names, without the spaces around cells" {
+  expect read_orders("label,quantity,length,material\r\n\"leg, front\", 4, 720.5, oak 40x40\r\n")
+    == [Order { material: "oak 40x40", length: 720.5, quantity: 4, label: "leg, front" }]
+}
+
+test "orders need no labels" {
+  expect read_orders("material,length,quantity\noak,720,4\n")
+    == [Order { material: "oak", length: 720, quantity: 4 }]
+}
+
+test "the rack has full bars and offcuts" {
+  expect read_rack("material,kind,length,count\noak,bar,3000,5\noak,offcut,412.25,0\n") == [
+    Stock { material: "oak", kind: :bar, length: 3000, count: 5 },
+    Stock { material: "oak", kind: :offcut, length: 412.25, count: 0 },
+  ]
+}
+
+test "a length is refused, and not rounded, if it can't be held exactly" {
+  length = each("0", "-5", "1.005", "1000000.01", "long", "")
+  expect read_orders("material,length,quantity\noak,{length},1\n") fails csv.RecordError {
+    column: "length",
+    line: 2,
+    ..,
+  }
+}
+
+test "a count has to be a whole number that isn't negative" {
+  count = each("-1", "1.5", "1000000001", "")
+  expect read_rack("material,kind,length,count\noak,bar,3000,{count}\n") fails csv.RecordError {
+    column: "count",
+    line: 2,
+    ..,
+  }
+}
+
+expect read_orders("material,length,quantity\n ,720,4\n") fails csv.RecordError {
+  column: "material",
+  ..,
+}
+
+expect read_rack("material,kind,length,count\noak,plank,3000,1\n") fails csv.RecordError {
+  column: "kind",
+  ..,
+}
