@@ -21,3 +21,6 @@ pub data Saw { kerf: LengthOrZero, keep: Length }
 
 pub Order is csv.Csv
 pub Stock is csv.Csv
+
+// One material's orders and rows of the rack.
+pub data Group { material: Material, orders: List<Order>, rack: List<Stock> }
