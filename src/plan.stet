@@ -1,0 +1,175 @@
+// A checked plan. A planner only proposes patterns, and a Plan is the one way from those to a saw
+// list, so no planner has to be trusted.
+import ./job { Count, Group, LengthOrZero, Millimetres, Order, Saw, Stock }
+
+pub type Positive = Count where it >= 1
+
+// `count` pieces for the order at position `order` in the group.
+pub data Cut { order: Size, count: Positive }
+
+// `bars` bars from row `stock` of the group's rack, which are all cut alike.
+pub data Pattern { stock: Size, bars: Positive, cuts: List<Cut> }
+
+// A pattern, with what becomes of the rest of each of its bars.
+pub data Layout { pattern: Pattern, blade_loss: LengthOrZero, remainder: LengthOrZero }
+
+pub table Fault     | message: Str {
+  unknown_stock     | "it uses a bar that isn't in the rack"
+  too_many_bars     | "it uses more bars than the rack holds"
+  unknown_order     | "it cuts a piece that wasn't ordered"
+  wrong_material    | "it cuts a piece from the wrong material"
+  too_many_pieces   | "it cuts more pieces than were ordered"
+  overfull_bar      | "a bar is too short for its pieces"
+  uncut_bar         | "it takes a bar and cuts nothing from it"
+  needless_shortage | "it leaves out a piece that could be cut"
+}
+
+// `short` has a count for each order, and `unused` one for each row of the rack.
+pub type Plan {
+  pub readonly orders: List<Order>,
+  pub readonly rack: List<Stock>,
+  pub readonly saw: Saw,
+  pub readonly layouts: List<Layout>,
+  pub readonly short: List<Count>,
+  pub readonly unused: List<Count>,
+}
+  claim @short.size == @orders.size and @unused.size == @rack.size
+  // For every bar, the pieces, blade losses and remainder add up exactly to its length.
+  claim every layout in @layouts { adds_up(layout, @orders, @rack, @saw) }
+  // Each ordered piece is cut once from the right material, or reported short.
+  claim every layout in @layouts { is_right_material(layout.pattern, @orders, @rack) }
+  claim every at, order in @orders { pieces_cut(@layouts, at) + @short[at] == order.quantity }
+  // No bar is used that the rack doesn't hold, since a Count can't be negative.
+  claim every at, stock in @rack { bars_taken(@layouts, at) + @unused[at] == stock.count }
+
+// The blade takes its whole width after every piece, unless it runs off the end of the bar after
+// the last one. Lengths in claims are in hundredths of a millimetre.
+pub spec fn adds_up(layout: Layout, orders: [Order], rack: [Stock], saw: Saw) -> Bool {
+  stock = rack.get(layout.pattern.stock) else return false
+  cuts = layout.pattern.cuts
+  pieces = cuts.sum(cut => cut.count)
+  (blade_loss, remainder, kerf) = (layout.blade_loss.units, layout.remainder.units, saw.kerf.units)
+
+  pieces_length(cuts, orders) + blade_loss + remainder == stock.length.units
+    and (pieces - 1) * kerf <= blade_loss <= pieces * kerf
+    and (remainder == 0 or blade_loss == pieces * kerf)
+}
+
+pub spec fn pieces_length(cuts: [Cut], orders: [Order]) -> Int {
+  cuts.sum(cut => if cut.order < orders.size {
+    cut.count * orders[cut.order].length.units
+  } else {
+    0
+  })
+}
+
+pub spec fn is_right_material(pattern: Pattern, orders: [Order], rack: [Stock]) -> Bool {
+  pattern.stock < rack.size and every cut in pattern.cuts {
+    cut.order < orders.size and orders[cut.order].material == rack[pattern.stock].material
+  }
+}
+
+pub spec fn pieces_cut(layouts: [Layout], order: Int) -> Int {
+  layouts.sum(layout => pieces_from(layout.pattern.cuts, layout.pattern.bars, order))
+}
+
+pub spec fn pieces_from(cuts: [Cut], bars: Int, order: Int) -> Int {
+  cuts.sum(cut => if cut.order == order { bars * cut.count } else { 0 })
+}
+
+pub spec fn bars_taken(layouts: [Layout], stock: Int) -> Int {
+  layouts.sum(layout => if layout.pattern.stock == stock { layout.pattern.bars } else { 0 })
+}
+
+// No piece that's short could be cut from a bar that wasn't used, or from a remainder.
+pub spec fn Plan.is_only_short_of_stock(self) -> Bool {
+  every at, order in @orders {
+    if @short[at] > 0 {
+      (every row, stock in @rack { @unused[row] == 0 or stock.length < order.length })
+        and (every layout in @layouts { layout.remainder < order.length })
+    }
+  }
+}
+
+// Fails with the first thing that's wrong with the patterns.
+pub fn Plan.checked(group: Group, saw: Saw, patterns: [Pattern]) -> Plan {
+  claim if succeeds {
+    result.orders == group.orders and result.rack == group.rack and result.saw == saw
+  }
+
+  claim if succeeds { result.layouts.map(layout => layout.pattern) == patterns }
+  claim if succeeds { result.is_only_short_of_stock() }
+
+  var layouts = List<Layout>()
+  var short: List<Count> = group.orders.map(order => order.quantity)
+  var unused: List<Count> = group.rack.map(stock => stock.count)
+  for pattern in patterns {
+    layout = lay_out(pattern, group.orders, group.rack, saw)
+    take_pieces(edit short, pattern)
+    unused[pattern.stock] =
+      Count.of(unused[pattern.stock] - pattern.bars) else fail Fault.too_many_bars
+    layouts.push(layout)
+  }
+
+  plan = Plan { orders: group.orders, rack: group.rack, saw, layouts, short, unused }
+  if plan.could_cut_more() { fail Fault.needless_shortage }
+  plan
+}
+
+fn lay_out(pattern: Pattern, orders: [Order], rack: [Stock], saw: Saw) -> Layout {
+  claim if succeeds {
+    result.pattern == pattern and is_right_material(pattern, orders, rack)
+  }
+
+  claim if succeeds { adds_up(result, orders, rack, saw) }
+
+  stock = rack.get(pattern.stock) else fail Fault.unknown_stock
+  if pattern.cuts.is_empty() { fail Fault.uncut_bar }
+
+  // The last cut may run off the end of the bar, so `room` can fall below zero by one kerf.
+  var room = stock.length.units, uncut = stock.length.units
+  for at, cut in pattern.cuts {
+    invariant uncut == stock.length.units - pieces_length(pattern.cuts[..at], orders)
+    invariant room == uncut - pattern.cuts[..at].sum(it => it.count) * saw.kerf.units
+
+    order = orders.get(cut.order) else fail Fault.unknown_order
+    if order.material != stock.material { fail Fault.wrong_material }
+    uncut -= cut.count * order.length.units
+    room -= cut.count * (order.length.units + saw.kerf.units)
+    if room < -saw.kerf.units { fail Fault.overfull_bar }
+  }
+
+  remainder = max(room, 0)
+  Layout {
+    pattern,
+    blade_loss: Millimetres.units(uncut - remainder),
+    remainder: Millimetres.units(remainder),
+  }
+}
+
+fn take_pieces(edit short: [Count], pattern: Pattern) {
+  claim if succeeds {
+    every at in 0..short.size {
+      short[at] + pieces_from(pattern.cuts, pattern.bars, at) == (old short)[at]
+    }
+  }
+
+  for cut in pattern.cuts {
+    short[cut.order] =
+      Count.of(short[cut.order] - pattern.bars * cut.count) else fail Fault.too_many_pieces
+  }
+}
+
+fn Plan.could_cut_more(self) -> Bool {
+  claim result == not @is_only_short_of_stock()
+
+  for at, order in @orders {
+    if @short[at] == 0 { continue }
+    if @layouts.any(layout => layout.remainder >= order.length) { return true }
+    for row, stock in @rack {
+      if @unused[row] > 0 and stock.length >= order.length { return true }
+    }
+  }
+
+  false
+}
