@@ -19,6 +19,8 @@ pub data Stock { material: Material, kind: Kind, length: Length, count: Count }
 // `kerf` is the width of the blade's cut, and `keep` the shortest remainder that's worth saving.
 pub data Saw { kerf: LengthOrZero, keep: Length }
 
+pub fn Saw.saves(self, remainder: Millimetres) -> Bool { remainder >= @keep }
+
 pub Order is csv.Csv
 pub Stock is csv.Csv
 

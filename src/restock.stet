@@ -1,0 +1,89 @@
+// The rack as it will be once a plan has been cut.
+import ./job { Count, Stock }
+import ./plan { Layout, Plan, bars_taken }
+
+// Rows that are alike are joined, and empty ones are left out.
+pub fn updated_rack(plan: Plan) -> List<Stock> {
+  // Of each sort of bar, it has just those that weren't taken and those that were saved.
+  claim every sort: Stock {
+    held(result, sort) == not_taken(plan, plan.rack.size, sort) + saved(plan, plan.layouts, sort)
+  }
+
+  var rack = List<Stock>()
+  for row, stock in plan.rack {
+    invariant every sort: Stock { held(rack, sort) == not_taken(plan, row, sort) }
+
+    shelve(edit rack, Stock { ..stock, count: plan.unused[row] })
+  }
+
+  for at, layout in plan.layouts {
+    invariant every sort: Stock {
+      held(rack, sort)
+        == not_taken(plan, plan.rack.size, sort) + saved(plan, plan.layouts[..at], sort)
+    }
+
+    if not plan.saw.saves(layout.remainder) { continue }
+    source = plan.rack[layout.pattern.stock]
+    shelve(edit rack, Stock {
+      ..source,
+      kind: :offcut,
+      length: layout.remainder,
+      count: layout.pattern.bars,
+    })
+  }
+
+  rack
+}
+
+fn shelve(edit rack: List<Stock>, added: Stock) {
+  claim every sort: Stock {
+    held(rack, sort) == held(old rack, sort) + held([added], sort)
+  }
+
+  if added.count == 0 { return }
+  for at in 0..rack.size {
+    if can_join(rack[at], added) {
+      rack[at].count += added.count
+      return
+    }
+  }
+
+  rack.push(added)
+}
+
+fn can_join(a: Stock, b: Stock) -> Bool {
+  a.length == b.length
+    and a.kind == b.kind
+    and a.material == b.material
+    and Count.of(a.count + b.count) is not none
+}
+
+// The count of `sort` is ignored, here and below.
+pub spec fn is_alike(stock: Stock, sort: Stock) -> Bool {
+  stock.material == sort.material and stock.kind == sort.kind and stock.length == sort.length
+}
+
+pub spec fn held(rack: [Stock], sort: Stock) -> Int {
+  rack.sum(stock => if is_alike(stock, sort) { stock.count } else { 0 })
+}
+
+// Counts the bars that the plan leaves in the first `rows` rows of its rack.
+pub spec fn not_taken(plan: Plan, rows: Int, sort: Stock) -> Int {
+  if rows <= 0 { return 0 }
+  row = rows - 1
+  stock = plan.rack.get(row) else return 0
+  left = if is_alike(stock, sort) { stock.count - bars_taken(plan.layouts, row) } else { 0 }
+  not_taken(plan, row, sort) + left
+}
+
+pub spec fn saved(plan: Plan, layouts: [Layout], sort: Stock) -> Int {
+  layouts.sum(layout => if is_saved_as(plan, layout, sort) { layout.pattern.bars } else { 0 })
+}
+
+pub spec fn is_saved_as(plan: Plan, layout: Layout, sort: Stock) -> Bool {
+  source = plan.rack.get(layout.pattern.stock) else return false
+  sort.material == source.material
+    and sort.kind == :offcut
+    and sort.length == layout.remainder
+    and layout.remainder >= plan.saw.keep
+}

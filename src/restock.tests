@@ -1,0 +1,18 @@
+import ./samples { bars, oak, offcuts, order, pattern, usual_saw }
+
+test "a remainder is saved if it's at least as long as the saw keeps" {
+  group = oak([order(697, 2), order(697.01, 1)], [bars(1000, 5)])
+  plan = Plan.checked(group, usual_saw, [pattern(0, 2, [(0, 1)]), pattern(0, 1, [(1, 1)])])
+  expect updated_rack(plan) == [bars(1000, 2), offcuts(300, 2)]
+}
+
+test "a new offcut joins others of its length, and a row that's used up goes" {
+  group = oak([order(497, 1)], [offcuts(1000, 1), bars(500, 1), offcuts(500, 2), offcuts(40, 1)])
+  plan = Plan.checked(group, usual_saw, [pattern(0, 1, [(0, 1)])])
+  expect updated_rack(plan) == [bars(500, 1), offcuts(500, 3), offcuts(40, 1)]
+}
+
+test "rows stay apart if together they'd be too many to read back" {
+  rack = [bars(500, 1_000_000_000), bars(500, 1)]
+  expect updated_rack(Plan.checked(oak([], rack), usual_saw, [])) == rack
+}
