@@ -26,21 +26,26 @@ pub table Fault     | message: Str {
 
 // `short` has a count for each order, and `unused` one for each row of the rack.
 pub type Plan {
-  pub readonly orders: List<Order>,
-  pub readonly rack: List<Stock>,
+  pub readonly group: Group,
   pub readonly saw: Saw,
   pub readonly layouts: List<Layout>,
   pub readonly short: List<Count>,
   pub readonly unused: List<Count>,
 }
-  claim @short.size == @orders.size and @unused.size == @rack.size
+  claim @short.size == @group.orders.size and @unused.size == @group.rack.size
   // For every bar, the pieces, blade losses and remainder add up exactly to its length.
-  claim every layout in @layouts { adds_up(layout, @orders, @rack, @saw) }
+  claim every layout in @layouts { adds_up(layout, @group.orders, @group.rack, @saw) }
   // Each ordered piece is cut once from the right material, or reported short.
-  claim every layout in @layouts { is_right_material(layout.pattern, @orders, @rack) }
-  claim every at, order in @orders { pieces_cut(@layouts, at) + @short[at] == order.quantity }
+  claim every layout in @layouts {
+    is_right_material(layout.pattern, @group.orders, @group.rack)
+  }
+  claim every at, order in @group.orders { pieces_cut(@layouts, at) + @short[at] == order.quantity }
   // No bar is used that the rack doesn't hold, since a Count can't be negative.
-  claim every at, stock in @rack { bars_taken(@layouts, at) + @unused[at] == stock.count }
+  claim every at, stock in @group.rack { bars_taken(@layouts, at) + @unused[at] == stock.count }
+  // No piece that's short could be cut from a bar that wasn't used, or from a remainder.
+  claim every at, order in @group.orders {
+    @short[at] == 0 or is_out_of_stock(order.length, @group.rack, @unused, @layouts)
+  }
 
 // The blade takes its whole width after every piece, unless it runs off the end of the bar after
 // the last one. Lengths in claims are in hundredths of a millimetre.
@@ -81,24 +86,20 @@ pub spec fn bars_taken(layouts: [Layout], stock: Int) -> Int {
   layouts.sum(layout => if layout.pattern.stock == stock { layout.pattern.bars } else { 0 })
 }
 
-// No piece that's short could be cut from a bar that wasn't used, or from a remainder.
-pub spec fn Plan.is_only_short_of_stock(self) -> Bool {
-  every at, order in @orders {
-    if @short[at] > 0 {
-      (every row, stock in @rack { @unused[row] == 0 or stock.length < order.length })
-        and (every layout in @layouts { layout.remainder < order.length })
-    }
-  }
+pub spec fn is_out_of_stock(
+  length: Millimetres,
+  rack: [Stock],
+  unused: [Count],
+  layouts: [Layout],
+) -> Bool {
+  (every row, stock in rack { unused.get(row) == 0 or stock.length < length })
+    and (every layout in layouts { layout.remainder < length })
 }
 
 // Fails with the first thing that's wrong with the patterns.
 pub fn Plan.checked(group: Group, saw: Saw, patterns: [Pattern]) -> Plan {
-  claim if succeeds {
-    result.orders == group.orders and result.rack == group.rack and result.saw == saw
-  }
-
+  claim if succeeds { result.group == group and result.saw == saw }
   claim if succeeds { result.layouts.map(layout => layout.pattern) == patterns }
-  claim if succeeds { result.is_only_short_of_stock() }
 
   var layouts = List<Layout>()
   var short: List<Count> = group.orders.map(order => order.quantity)
@@ -111,9 +112,13 @@ pub fn Plan.checked(group: Group, saw: Saw, patterns: [Pattern]) -> Plan {
     layouts.push(layout)
   }
 
-  plan = Plan { orders: group.orders, rack: group.rack, saw, layouts, short, unused }
-  if plan.could_cut_more() { fail Fault.needless_shortage }
-  plan
+  for at, order in group.orders {
+    if short[at] > 0 and could_cut(order.length, group.rack, unused, layouts) {
+      fail Fault.needless_shortage
+    }
+  }
+
+  Plan { group, saw, layouts, short, unused }
 }
 
 fn lay_out(pattern: Pattern, orders: [Order], rack: [Stock], saw: Saw) -> Layout {
@@ -160,16 +165,13 @@ fn take_pieces(edit short: [Count], pattern: Pattern) {
   }
 }
 
-fn Plan.could_cut_more(self) -> Bool {
-  claim result == not @is_only_short_of_stock()
+fn could_cut(length: Millimetres, rack: [Stock], unused: [Count], layouts: [Layout]) -> Bool {
+  require unused.size == rack.size
+  claim result == not is_out_of_stock(length, rack, unused, layouts)
 
-  for at, order in @orders {
-    if @short[at] == 0 { continue }
-    if @layouts.any(layout => layout.remainder >= order.length) { return true }
-    for row, stock in @rack {
-      if @unused[row] > 0 and stock.length >= order.length { return true }
-    }
+  for row, stock in rack {
+    if unused[row] > 0 and stock.length >= length { return true }
   }
 
-  false
+  layouts.any(layout => layout.remainder >= length)
 }

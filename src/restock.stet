@@ -6,11 +6,12 @@ import ./plan { Layout, Plan, bars_taken }
 pub fn updated_rack(plan: Plan) -> List<Stock> {
   // Of each sort of bar, it has just those that weren't taken and those that were saved.
   claim every sort: Stock {
-    held(result, sort) == not_taken(plan, plan.rack.size, sort) + saved(plan, plan.layouts, sort)
+    held(result, sort)
+      == not_taken(plan, plan.group.rack.size, sort) + saved(plan, plan.layouts, sort)
   }
 
   var rack = List<Stock>()
-  for row, stock in plan.rack {
+  for row, stock in plan.group.rack {
     invariant every sort: Stock { held(rack, sort) == not_taken(plan, row, sort) }
 
     shelve(edit rack, Stock { ..stock, count: plan.unused[row] })
@@ -19,11 +20,11 @@ pub fn updated_rack(plan: Plan) -> List<Stock> {
   for at, layout in plan.layouts {
     invariant every sort: Stock {
       held(rack, sort)
-        == not_taken(plan, plan.rack.size, sort) + saved(plan, plan.layouts[..at], sort)
+        == not_taken(plan, plan.group.rack.size, sort) + saved(plan, plan.layouts[..at], sort)
     }
 
     if not plan.saw.saves(layout.remainder) { continue }
-    source = plan.rack[layout.pattern.stock]
+    source = plan.group.rack[layout.pattern.stock]
     shelve(edit rack, Stock {
       ..source,
       kind: :offcut,
@@ -71,7 +72,7 @@ pub spec fn held(rack: [Stock], sort: Stock) -> Int {
 pub spec fn not_taken(plan: Plan, rows: Int, sort: Stock) -> Int {
   if rows <= 0 { return 0 }
   row = rows - 1
-  stock = plan.rack.get(row) else return 0
+  stock = plan.group.rack.get(row) else return 0
   left = if is_alike(stock, sort) { stock.count - bars_taken(plan.layouts, row) } else { 0 }
   not_taken(plan, row, sort) + left
 }
@@ -81,7 +82,7 @@ pub spec fn saved(plan: Plan, layouts: [Layout], sort: Stock) -> Int {
 }
 
 pub spec fn is_saved_as(plan: Plan, layout: Layout, sort: Stock) -> Bool {
-  source = plan.rack.get(layout.pattern.stock) else return false
+  source = plan.group.rack.get(layout.pattern.stock) else return false
   sort.material == source.material
     and sort.kind == :offcut
     and sort.length == layout.remainder
