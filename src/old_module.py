@@ -1,9 +1,22 @@
 """Answers old_module.stet's port with the old module, legacy/cutlist.py."""
 
+from types import SimpleNamespace
+
 import cutlist
-from stet import Group
+from stet import Cut, Group, Kind, Pattern
 
 
 def group_by_material(orders, rack):
     groups = cutlist.group_by_material(orders, rack)
     return [Group(material, *rows) for material, rows in groups.items()]
+
+
+def longest_first(group, kerf):
+    rack = [
+        SimpleNamespace(length=row.length, count=row.count, is_offcut=row.kind == Kind.offcut)
+        for row in group.rack
+    ]
+    return [
+        Pattern(stock, bars, [Cut(order, count) for order, count in cuts])
+        for stock, bars, cuts in cutlist.longest_first(group.orders, rack, kerf)
+    ]

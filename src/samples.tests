@@ -1,5 +1,5 @@
 // Short ways to write a job, for the other tests.
-import ./job { Count, Group, Length, Order, Saw, Stock }
+import ./job { Count, Group, Kind, Length, Millimetres, Order, Saw, Stock }
 import ./plan { Cut, Pattern, Positive }
 
 pub const usual_saw = Saw { kerf: 3, keep: 300 }
@@ -21,4 +21,26 @@ pub fn oak(orders: [Order], rack: [Stock]) -> Group { Group { material: "oak", o
 // Each cut is an order's position and a count.
 pub fn pattern(stock: Size, times: Positive, cuts: [(Size, Positive)]) -> Pattern {
   Pattern { stock, bars: times, cuts: cuts.map(((at, count)) => Cut { order: at, count }) }
+}
+
+// Generated jobs have few lengths, so that they often tie and fit exactly.
+pub type Few = Int where 0 <= it <= 6
+pub type Tens = Int where 1 <= it <= 20
+
+pub data SmallJob {
+  orders: List<(Tens, Few)>,
+  rack: List<(Kind, Tens, Few)>,
+  kerf: Few,
+  keep: Tens,
+}
+
+pub fn SmallJob.group(self) -> Group {
+  oak(
+    @orders.map(((tens, quantity)) => order(Millimetres(tens * 10), quantity)),
+    @rack.map(((kind, tens, count)) => Stock { ..bars(Millimetres(tens * 20), count), kind }),
+  )
+}
+
+pub fn SmallJob.saw(self) -> Saw {
+  Saw { kerf: Millimetres.units(@kerf * 250), keep: Millimetres(@keep * 5) }
 }
