@@ -2,7 +2,14 @@
 import ./job { Group, Order, Stock }
 import ./old_module { OldModule }
 
-pub type GroupingError = no_answer | wrong_answer
+pub table GroupingError | message: Text {
+  no_answer             | "the old module didn't group the orders"
+  wrong_answer          | "the old module grouped the orders wrongly"
+}
+
+pub GroupingError is Shown {
+  fn text(self) -> Text { @message }
+}
 
 // Each material has one group, which has all of that material's rows and no others.
 pub spec fn is_grouping(groups: [Group], orders: [Order], rack: [Stock]) -> Bool {

@@ -3,12 +3,21 @@ import csv
 
 pub type Millimetres = Decimal(2)
 
+pub fn plain(length: Millimetres) -> Text { length.text().without_trailing_zeros() }
+
 // These two ranges are far beyond any workshop's, and keep a length times a count within 64 bits.
 pub type Length = Millimetres where 0 < it <= 1_000_000, "must be above 0 and at most 1000000"
 pub type Count = Int where 0 <= it <= 1_000_000_000, "must be from 0 to 1000000000"
 
 pub type LengthOrZero = Millimetres where 0 <= it <= 1_000_000, "must be from 0 to 1000000"
-pub type Material = Text where not it.is_empty(), "can't be blank"
+
+// A material's name is printed exactly, so that the updated rack can be read back.
+pub type Material = Text where is_name(it), "can't be blank or hold control characters"
+
+fn is_name(text: Str) -> Bool {
+  not text.is_empty() and text.char_list().all(c => not c.is_unsafe_to_print())
+}
+
 pub type Kind = bar | offcut
 
 pub data Order { material: Material, length: Length, quantity: Count, label: Text = "" }

@@ -121,6 +121,8 @@ pub fn Plan.checked(group: Group, saw: Saw, patterns: [Pattern]) -> Plan {
   Plan { group, saw, layouts, short, unused }
 }
 
+pub fn Plan.has_shortage(self) -> Bool { @short.any(count => count > 0) }
+
 fn lay_out(pattern: Pattern, orders: [Order], rack: [Stock], saw: Saw) -> Layout {
   claim if succeeds {
     result.pattern == pattern and is_right_material(pattern, orders, rack)

@@ -7,11 +7,13 @@ import ./plan { Fault, Plan }
 // Why a planner's answer can't be used.
 pub type Rejection = no_answer | raised(Text) | wrong(Fault)
 
-pub fn Rejection.reason(self) -> Text {
-  match self {
-    :no_answer => "it gave no usable answer"
-    :raised(message) => "it failed with {message}"
-    :wrong(fault) => fault.message
+pub Rejection is Shown {
+  fn text(self) -> Text {
+    match self {
+      :no_answer => "it gave no usable answer"
+      :raised(message) => "it failed with {message}"
+      :wrong(fault) => fault.message
+    }
   }
 }
 

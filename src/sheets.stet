@@ -9,3 +9,13 @@ pub fn read_orders(text: Str) -> List<Order> {
 pub fn read_rack(text: Str) -> List<Stock> {
   csv.decode<Stock>(text, ',', csv.RecordOptions { trim_cells: true })
 }
+
+pub fn write_rack(rack: [Stock]) -> Text {
+  var sheet = csv.Writer.for_programs(',', line_ending: :lf)
+  sheet.write_header<Stock>()
+  for stock in rack {
+    sheet.write_row([stock.material, stock.kind.name, job.plain(stock.length), "{stock.count}"])
+  }
+
+  sheet.take_text()
+}

@@ -44,3 +44,14 @@ expect read_rack("material,kind,length,count\noak,plank,3000,1\n") fails csv.Rec
   column: "kind",
   ..,
 }
+
+expect read_rack("material,kind,length,count\n\"oak\nash\",bar,3000,1\n") fails csv.RecordError {
+  column: "material",
+  ..,
+}
+
+// Spaces around a name are dropped as it's first read, so no rack has them.
+test "a rack that's written reads back the same" (rack: List<Stock>) {
+  named = rack.map(stock => Stock { ..stock, material: "\"{stock.material}, 2\"" })
+  expect read_rack(write_rack(named)) == named
+}

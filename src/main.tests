@@ -1,0 +1,71 @@
+// These tests run the real main, with the real Python, on a simulated machine.
+import server/scenarios { CommandResult, run_command }
+
+fn with_sheets(orders: Str, rack: Str, scene: fn()) {
+  orders_sheet = "material,length,quantity,label\n{orders}"
+  rack_sheet = "material,kind,length,count\n{rack}"
+  scenarios.run(
+    main,
+    autostart: false,
+    files: [("orders", orders_sheet), ("rack", rack_sheet)],
+    scene,
+  )
+}
+
+test "the saw list, the shortages and the updated rack are printed" with scenarios {
+  orders = "oak,720.5,8,leg\nbrass,90,1,\noak,800,1,\"top\trail\"\n"
+  rack = "ash,bar,2000,1\noak,bar,3000,5\noak,offcut,1200,1\n"
+  page = """
+    SAW LIST
+
+    oak
+      Take 1 offcut of 1200, and cut into:
+        1 x 800  top\u{fffd}rail
+        blade 3, save 397
+      Take 2 bars of 3000, and cut each into:
+        4 x 720.5  leg
+        blade 12, scrap 106
+
+    SHORT
+      brass: 1 x 90
+
+    UPDATED RACK
+    material,kind,length,count
+    oak,bar,3000,3
+    oak,offcut,397,1
+    ash,bar,2000,1
+
+    """
+  with_sheets(orders, rack, () => {
+    expect run_command("orders rack") == CommandResult { exit_code: 1, stdout: page }
+  })
+}
+
+test "the blade's width and the length to keep are options" with scenarios {
+  with_sheets("oak,450,2,\n", "oak,bar,1000,1\n", () => {
+    expect run_command("orders rack --kerf 0.5 --keep 99").stdout.contains("blade 1, save 99\n")
+    expect run_command("orders rack --kerf 100").stdout.contains("blade 100, nothing left\n")
+    expect run_command("orders rack").exit_code == 0
+  })
+}
+
+test "with no orders, the rack is printed as it was" with scenarios {
+  with_sheets("", "oak,bar,1000,1\n", () => {
+    expect run_command("orders rack") == CommandResult {
+      stdout: "SAW LIST\n\nUPDATED RACK\nmaterial,kind,length,count\noak,bar,1000,1\n",
+    }
+  })
+}
+
+fn refusal(message: Str) -> CommandResult {
+  CommandResult { exit_code: 2, stderr: "cutbars: {message}\n" }
+}
+
+test "bad input is named, and nothing is planned" with scenarios {
+  with_sheets("oak,450,2,\n", "oak,bar,1000,1\noak,bar,0,1\n", () => {
+    expect run_command("orders rack")
+      == refusal("rack: length: must be above 0 and at most 1000000, on line 3")
+    expect run_command("orders gone") == refusal("gone: no such file or folder")
+    expect run_command("orders rack --kerf -1").exit_code == 2
+  })
+}

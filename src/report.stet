@@ -1,0 +1,65 @@
+// The page that's printed: the saw list, what's short, and the updated rack.
+import printf
+import ./job { Order, plain }
+import ./plan { Layout, Plan }
+import ./restock
+import ./sheets
+
+pub fn page(plans: [Plan]) -> Text {
+  var text = "SAW LIST\n"
+  for plan in plans {
+    if not plan.layouts.is_empty() { text.add("\n{saw_list(plan)}") }
+  }
+
+  if plans.any(plan => plan.has_shortage()) {
+    text.add("\nSHORT\n")
+    for plan in plans { text.add(shortages(plan)) }
+  }
+
+  rack = plans.flat_map(plan => restock.updated_rack(plan))
+  text + "\nUPDATED RACK\n{sheets.write_rack(rack)}"
+}
+
+fn saw_list(plan: Plan) -> Text {
+  var text = "{plan.group.material}\n"
+  for layout in plan.layouts { text.add(instructions(plan, layout)) }
+  text
+}
+
+fn instructions(plan: Plan, layout: Layout) -> Text {
+  pattern = layout.pattern
+  stock = plan.group.rack[pattern.stock]
+  source = pattern.bars.with_noun(stock.kind.name, "{stock.kind.name}s")
+  each_one = if pattern.bars > 1 { " each" } else { "" }
+
+  var text = "  Take {source} of {plain(stock.length)}, and cut{each_one} into:\n"
+  for cut in pattern.cuts {
+    text.add("    {pieces(cut.count, plan.group.orders[cut.order])}\n")
+  }
+
+  rest = if layout.remainder == 0 {
+    "nothing left"
+  } else if plan.saw.saves(layout.remainder) {
+    "save {plain(layout.remainder)}"
+  } else {
+    "scrap {plain(layout.remainder)}"
+  }
+
+  text + "    blade {plain(layout.blade_loss)}, {rest}\n"
+}
+
+fn shortages(plan: Plan) -> Text {
+  var text = ""
+  for at, order in plan.group.orders {
+    if plan.short[at] > 0 {
+      text.add("  {order.material}: {pieces(plan.short[at], order)}\n")
+    }
+  }
+
+  text
+}
+
+fn pieces(count: Int, order: Order) -> Text {
+  label = if order.label.is_empty() { "" } else { "  {printf.replace_control_chars(order.label)}" }
+  "{count} x {plain(order.length)}{label}"
+}
