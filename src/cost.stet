@@ -1,0 +1,35 @@
+// What a plan costs, so that two can be compared.
+import ./job { Kind, Millimetres }
+import ./plan { Plan }
+
+// Costs are compared a field at a time, so no saving makes up for cutting less of the order.
+pub data Cost {
+  short: i128,  // the length of the pieces that are short, in hundredths of a millimetre
+  stock: i128,  // the worth that the rack loses
+  bars: i128,   // how many bars and offcuts go to the saw
+}
+
+pub Cost is Ordered
+
+// Worth is counted in thousandths of a millimetre of full bar. NOTES.md says why an offcut has
+// half.
+pub table worth_per_hundredth(kind: Kind) -> Int {
+  :bar    => 10
+  :offcut => 5
+}
+
+pub fn worth(kind: Kind, length: Millimetres) -> Int { length.units * worth_per_hundredth(kind) }
+
+pub fn Cost.of(plan: Plan) -> Cost {
+  var cost = Cost { short: 0, stock: 0, bars: 0 }
+  for at, order in plan.group.orders { cost.short += i128(plan.short[at]) * order.length.units }
+
+  for layout in plan.layouts {
+    stock = plan.group.rack[layout.pattern.stock]
+    saved = if plan.saw.saves(layout.remainder) { worth(:offcut, layout.remainder) } else { 0 }
+    cost.stock += i128(layout.pattern.bars) * (worth(stock.kind, stock.length) - saved)
+    cost.bars += layout.pattern.bars
+  }
+
+  cost
+}
