@@ -1,0 +1,137 @@
+// One round of the search. It builds a whole plan, a pattern at a time, by asking the knapsack
+// search how to fill each sort of bar and taking the one that gives the most value for its cost.
+import ./cost
+import ./job { Group, Length, Millimetres, Saw }
+import ./knapsack { Fill, Item, Saving }
+import ./plan { Cut, Pattern }
+
+// How a round rates things. `densities` has the value per unit of each length that's ordered, on
+// the scale of `cost.worth`.
+pub data Prices { densities: Map<Length, F64>, favors_saving: Bool }
+
+// `steps` is the work that it took.
+pub data Proposal { patterns: List<Pattern>, steps: Int }
+
+// A way to cut a bar, with the value that it gives for each unit of its cost.
+type Offer { fill: Fill, yield: F64 }
+
+// Orders of one length are one item to the knapsack search, which would otherwise try them in every
+// combination. `queues` has each item's unfinished orders, with the next to be cut last.
+type Round {
+  group: read Group,
+  saw: Saw,
+  saving: Saving,
+  items: List<Item>,
+  queues: List<List<Size>>,
+  wanted: List<Int>,
+  held: List<Int>,
+  steps: Int = 0,
+}
+
+const steps_per_fill = 5000
+
+// Without `favors_saving`, every bar is filled until nothing more fits, so the plan passes its
+// check. With it, a piece may end up short although it fits a remainder.
+pub fn propose(group: Group, saw: Saw, prices: Prices) -> Proposal {
+  var round = Round.new(group, saw, prices), patterns = List<Pattern>()
+  var offers = List<Offer?>()
+  for row in 0..group.rack.size { offers.push(round.offer(row)) }
+
+  // An offer only gets worse as pieces run out, so it needn't be renewed until it seems the best.
+  while best_row(offers) is some(row) {
+    round.steps += offers.size
+    offer = offers[row] else panic("the best row has an offer")
+    if round.can_cut(row, offer.fill) {
+      patterns.push(round.cut(row, offer.fill))
+    } else {
+      offers[row] = round.offer(row)
+    }
+  }
+
+  Proposal { patterns, steps: round.steps }
+}
+
+fn best_row(offers: [Offer?]) -> Size? {
+  row = try offers.find_max_by(offer => offer?.yield else 0.0)
+  if offers[row] is none { none } else { row }
+}
+
+fn Round.new(group: Group, saw: Saw, prices: Prices) -> Round {
+  var by_length = Map<Length, List<Size>>()
+  for at, order in reverse group.orders {
+    if order.quantity > 0 { by_length.get_or_insert(order.length, []).push(at) }
+  }
+
+  var items = List<Item>(), queues = List<List<Size>>()
+  for length in by_length.keys().sorted_by(it => (-prices.densities[it], -it.units)) {
+    queue = by_length[length]
+    available = queue.sum(at => group.orders[at].quantity)
+    items.push(Item {
+      size: length.units + saw.kerf.units,
+      density: prices.densities[length],
+      available,
+    })
+
+    queues.push(queue)
+  }
+
+  Round {
+    group,
+    saw,
+    saving: Saving {
+      least: saw.keep.units + saw.kerf.units,
+      density: if prices.favors_saving { F64(cost.worth_per_hundredth(:offcut)) } else { 0.0 },
+    },
+    items,
+    queues,
+    wanted: group.orders.map(order => order.quantity),
+    held: group.rack.map(stock => stock.count),
+  }
+}
+
+fn Round.offer(edit self, row: Size) -> Offer? {
+  if @held[row] == 0 { return none }
+  stock = @group.rack[row]
+
+  // Every item has a kerf in its size, but the last piece needs none, so the bar gets one extra.
+  var steps = steps_per_fill
+  found = knapsack.best_fill(@items, stock.length.units + @saw.kerf.units, @saving, edit steps)
+  @steps += steps_per_fill - steps
+  fill = try found
+
+  remainder = Millimetres.units(fill.room - @saw.kerf.units)
+  saved = if @saving.value(fill.room) > 0.0 { cost.worth(:offcut, remainder) } else { 0 }
+  Offer { fill, yield: fill.value / F64(cost.worth(stock.kind, stock.length) - saved) }
+}
+
+fn Round.can_cut(self, row: Size, fill: Fill) -> Bool {
+  @held[row] > 0 and fill.picks.all(pick => pick.count <= @items[pick.item].available)
+}
+
+// Gives the fill's pieces to orders, and cuts as many bars like that as it can.
+fn Round.cut(edit self, row: Size, fill: Fill) -> Pattern {
+  var cuts = List<Cut>()
+  for pick in fill.picks {
+    var left = pick.count
+    for order in reverse @queues[pick.item] {
+      count = min(left, @wanted[order])
+      cuts.push(Cut { order, count })
+      left -= count
+      if left == 0 { break }
+    }
+  }
+
+  var bars = @held[row]
+  for cut in cuts { bars = min(bars, @wanted[cut.order] / cut.count) }
+
+  @held[row] -= bars
+  for cut in cuts { @wanted[cut.order] -= bars * cut.count }
+  for pick in fill.picks {
+    @items[pick.item].available -= bars * pick.count
+    edit queue = @queues[pick.item]
+    while queue.last() is some(order) and @wanted[order] == 0 { _ = queue.pop() }
+  }
+
+  cuts.sort_by(cut => -@group.orders[cut.order].length.units)
+  Pattern { stock: row, bars, cuts }
+}
