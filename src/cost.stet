@@ -1,5 +1,5 @@
 // What a plan costs, so that two can be compared.
-import ./job { Kind, Millimetres }
+import ./job { Kind, Millimetres, Saw, Stock }
 import ./plan { Plan }
 
 // Costs are compared a field at a time, so no saving makes up for cutting less of the order.
@@ -20,14 +20,18 @@ pub table worth_per_hundredth(kind: Kind) -> Int {
 
 pub fn worth(kind: Kind, length: Millimetres) -> Int { length.units * worth_per_hundredth(kind) }
 
+// The worth that the rack loses when one bar is cut down to `remainder`.
+pub fn of_bar(stock: Stock, remainder: Millimetres, saw: Saw) -> Int {
+  worth(stock.kind, stock.length) - if saw.saves(remainder) { worth(:offcut, remainder) } else { 0 }
+}
+
 pub fn Cost.of(plan: Plan) -> Cost {
   var cost = Cost { short: 0, stock: 0, bars: 0 }
   for at, order in plan.group.orders { cost.short += i128(plan.short[at]) * order.length.units }
 
   for layout in plan.layouts {
     stock = plan.group.rack[layout.pattern.stock]
-    saved = if plan.saw.saves(layout.remainder) { worth(:offcut, layout.remainder) } else { 0 }
-    cost.stock += i128(layout.pattern.bars) * (worth(stock.kind, stock.length) - saved)
+    cost.stock += i128(layout.pattern.bars) * of_bar(stock, layout.remainder, plan.saw)
     cost.bars += layout.pattern.bars
   }
 

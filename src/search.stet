@@ -1,0 +1,95 @@
+// Repeats rounds of knapsack searches, and keeps the cheapest plan. A round by itself spends the
+// easy pieces early and is left with the awkward ones. So after each, the pieces that ended up on
+// wasteful bars are given more value, and the next round places them sooner. The method is known as
+// sequential value correction.
+import random
+import ./cost { Cost }
+import ./job { Group, Length, Saw }
+import ./plan { Fault, Plan }
+import ./round { Prices }
+
+// The search counts steps and not time, so that the same job always gets the same plan.
+const max_rounds = 400
+const max_steps = 200_000_000
+
+// Fails only if the check finds a mistake in a round.
+pub fn best_plan(group: Group, saw: Saw) -> Plan {
+  claim if succeeds { result.group == group and result.saw == saw }
+
+  var densities = first_densities(group), rng = random.new(1), steps = 0
+  var best = run_round(group, saw, densities, edit steps), latest = copy best
+  for _ in 1..max_rounds {
+    if steps >= max_steps { break }
+    correct(edit densities, latest, edit rng)
+    latest = run_round(group, saw, densities, edit steps)
+    if Cost.of(latest) < Cost.of(best) { best = latest }
+  }
+
+  best
+}
+
+// Remainders are only worth favoring while there's stock enough for every piece that could be cut.
+fn run_round(group: Group, saw: Saw, densities: Map<Length, F64>, edit steps: Int) -> Plan {
+  claim if succeeds { result.group == group and result.saw == saw }
+
+  thrifty = round.propose(group, saw, Prices { densities, favors_saving: true })
+  steps += thrifty.steps
+  Plan.checked(group, saw, thrifty.patterns) catch Fault.needless_shortage {
+    packed = round.propose(group, saw, Prices { densities, favors_saving: false })
+    steps += packed.steps
+    Plan.checked(group, saw, packed.patterns)
+  }
+}
+
+// These numbers were tuned on random jobs, whose costs changed little with any of them.
+const length_exponent = 0.02
+const short_premium = 1.5
+const jitter = 0.04
+
+const bar_density = F64(cost.worth_per_hundredth(:bar))
+
+// Long pieces are harder to place, so they get a little more value for their length.
+fn long_piece_premium(length: Length) -> F64 { F64(length).pow(length_exponent) }
+
+fn first_densities(group: Group) -> Map<Length, F64> {
+  Map.of(group.orders, order => (order.length, bar_density * long_piece_premium(order.length)))
+}
+
+// Moves each length's value part of the way toward what its pieces cost in this plan. The random
+// part keeps the rounds from going in circles.
+fn correct(edit densities: Map<Length, F64>, plan: Plan, edit rng: random.Rng) {
+  rate = 0.1 + 0.4 * rng.float()
+  for length, paid in paid_densities(plan) {
+    noise = 1.0 + jitter * (2.0 * rng.float() - 1.0)
+    target = paid.total / paid.pieces * long_piece_premium(length) * noise
+    densities[length] += rate * (target - densities[length])
+  }
+}
+
+type Paid { total: F64 = 0.0, pieces: F64 = 0.0 }
+
+fn Paid.add(edit self, density: F64, pieces: Int) {
+  @total += density * F64(pieces)
+  @pieces += F64(pieces)
+}
+
+// Shares each bar's cost among its pieces. A piece that's short counts as a dear one.
+fn paid_densities(plan: Plan) -> Map<Length, Paid> {
+  var paid = Map<Length, Paid>()
+  for layout in plan.layouts {
+    stock = plan.group.rack[layout.pattern.stock]
+    used = stock.length - layout.remainder
+    density = F64(cost.of_bar(stock, layout.remainder, plan.saw)) / F64(used.units)
+    for cut in layout.pattern.cuts {
+      length = plan.group.orders[cut.order].length
+      paid.get_or_insert(length, Paid {}).add(density, layout.pattern.bars * cut.count)
+    }
+  }
+
+  for at, order in plan.group.orders {
+    if plan.short[at] == 0 { continue }
+    paid.get_or_insert(order.length, Paid {}).add(bar_density * short_premium, plan.short[at])
+  }
+
+  paid
+}

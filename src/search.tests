@@ -1,0 +1,111 @@
+import ./job { Millimetres, Order, Stock }
+import ./old_module { OldModule }
+import ./samples { SmallJob, bars, oak, offcuts, order, usual_saw }
+
+test "later rounds find the plan that the first one misses" {
+  // The four short pieces fill a bar best, but then each long one needs a bar to itself.
+  group = oak([order(700, 4), order(247, 4)], [bars(1000, 9)])
+  var steps = 0
+  expect Cost.of(run_round(group, usual_saw, first_densities(group), edit steps)).bars == 5
+  expect Cost.of(best_plan(group, usual_saw)).bars == 4
+}
+
+test "a remainder isn't saved while a piece that fits it is short" {
+  plan = best_plan(oak([order(650, 1), order(60, 1)], [bars(1000, 1)]), usual_saw)
+  expect plan.short == [0, 0] and plan.layouts[0].remainder == 284
+}
+
+test "a scarce rack is used for as much of the order as it can hold" {
+  plan = best_plan(oak([order(600, 1), order(498, 2)], [offcuts(1000, 1)]), usual_saw)
+  expect plan.short == [1, 0]
+}
+
+test "the search's plan always passes the check" (job: SmallJob) {
+  _ = best_plan(job.group(), job.saw())
+}
+
+test "it passes with lengths and counts of any size" (
+  orders: List<Order>,
+  rack: List<Stock>,
+  saw: Saw,
+) {
+  group = oak(
+    orders.first_items(6).map(it => Order { ..it, material: "oak" }),
+    rack.first_items(6).map(it => Stock { ..it, material: "oak" }),
+  )
+  _ = best_plan(group, saw)
+}
+
+fn workshop_job(edit rng: random.Rng) -> Group {
+  var orders = List<Order>(), rack: List<Stock> = [bars(6000, 100)]
+  for _ in 0..12 {
+    orders.push(order(Millimetres(rng.between(200, 3000)), rng.between(1, 8)))
+  }
+
+  for _ in 0..8 { rack.push(offcuts(Millimetres(rng.between(300, 3500)), 1)) }
+  oak(orders, rack)
+}
+
+// Falling back on the old plan would hide a search that had got worse, so this measures it alone.
+test "on ordinary jobs it is no dearer than the old module, and saves at least 2% in all" {
+  var rng = random.new(7), old_total: i128 = 0, new_total: i128 = 0
+  for _ in 0..20 {
+    group = workshop_job(edit rng)
+    :ok(patterns) =
+      OldModule.longest_first(group, usual_saw.kerf) else panic("the old module answers")
+    before = Cost.of(Plan.checked(group, usual_saw, patterns))
+    after = Cost.of(best_plan(group, usual_saw))
+    expect after <= before
+    old_total += before.stock
+    new_total += after.stock
+  }
+
+  expect new_total * 100 <= old_total * 98
+}
+
+// Tries every way to share the pieces among single bars, with the usual saw. `loads` has the length
+// that's gone from each bar so far.
+fn least_cost(pieces: [Int], rack: [Stock], edit loads: [Int]) -> Int? {
+  piece = pieces.first() else {
+    var total = 0
+    for at, stock in rack {
+      if loads[at] == 0 { continue }
+      remainder = stock.length.units - loads[at]
+      total += stock.length.units * (if stock.kind == :bar { 10 } else { 5 })
+      if remainder >= 30_000 { total -= remainder * 5 }
+    }
+
+    return total
+  }
+
+  var best: Int? = none
+  for at, stock in rack {
+    if loads[at] + piece > stock.length.units { continue }
+    loads[at] += piece + 300
+    if least_cost(pieces[1..], rack, edit loads) is some(total) {
+      best = min(best else total, total)
+    }
+
+    loads[at] -= piece + 300
+  }
+
+  best
+}
+
+test "on small jobs it costs within 0.1% of the best plans, in all" {
+  var rng = random.new(3), found: i128 = 0, least = 0
+  for _ in 0..100 {
+    var orders = List<Order>(), rack: List<Stock> = List.filled(4, bars(6000, 1))
+    for _ in 0..7 { orders.push(order(Millimetres(rng.between(200, 2900)), 1)) }
+    for _ in 0..3 { rack.push(offcuts(Millimetres(rng.between(300, 3500)), 1)) }
+    var loads = List.filled(rack.size, 0)
+    best =
+      least_cost(orders.map(it => it.length.units), rack, edit loads) else panic("two fit each bar")
+    searched = Cost.of(best_plan(oak(orders, rack), usual_saw)).stock
+    expect searched >= best
+    found += searched
+    least += best
+  }
+
+  expect found * 1000 <= least * 1001
+}
