@@ -11,6 +11,19 @@ pub data Cost {
 
 pub Cost is Ordered
 
+pub Cost is Shown {
+  fn text(self) -> Text {
+    shortage = if @short > 0 { ", {decimal(@short, 2)} short" } else { "" }
+    "cost {decimal(@stock, 3)} from {@bars} {if @bars == 1 { "bar" } else { "bars" }}{shortage}"
+  }
+}
+
+// A total can be too large for a Decimal.
+fn decimal(units: i128, places: Int) -> Text {
+  scale = 10.pow(places)
+  "{units / scale}.{Int(units % scale).zero_pad(places)}".without_trailing_zeros()
+}
+
 // Worth is counted in thousandths of a millimetre of full bar. NOTES.md says why an offcut has
 // half.
 pub table worth_per_hundredth(kind: Kind) -> Int {

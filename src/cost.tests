@@ -24,3 +24,6 @@ test "no saving makes up for a piece that's short" {
   expect short == Cost { short: 40_000, stock: 200_000, bars: 1 }
   expect cost_of([bars(9000, 2)], [pattern(0, 2, [(0, 1)])]) < short
 }
+
+expect "{Cost { short: 0, stock: 3_000_000, bars: 1 }}" == "cost 3000 from 1 bar"
+expect "{Cost { short: 1050, stock: 5, bars: 2 }}" == "cost 0.005 from 2 bars, 10.5 short"

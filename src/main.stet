@@ -3,7 +3,7 @@ import cli
 import io
 import system
 import ./job { Length, LengthOrZero, Saw }
-import ./planning
+import ./planning { Choice }
 import ./report
 import ./sheets
 
@@ -36,19 +36,27 @@ fn read_sheet<T: Owned, E: Shown>(file: cli.File, parse: fn(Str) -> T fails E) -
   parse(text) catch e { fail Failure { outcome: :bad_input, message: "{file}: {e}" } }
 }
 
+fn warn_if_rejected(choice: Choice) {
+  :rejected(why) = choice.rival else return
+  planner = choice.planner.other().title
+  io.print_error("cutbars: {planner}'s plan for {choice.plan.group.material} was rejected: {why}")
+}
+
 fn run(options: Options) -> Outcome {
   orders = read_sheet(options.orders, sheets.read_orders)
   rack = read_sheet(options.rack, sheets.read_rack)
   saw = Saw { kerf: options.kerf, keep: options.keep }
-  plans = planning.plan_all(orders, rack, saw) catch e {
+  choices = planning.plan_all(orders, rack, saw) catch e {
     fail Failure { outcome: :no_saw_list, message: "{e}" }
   }
 
-  io.write_stdout(report.page(plans)) catch e {
+  for choice in choices { warn_if_rejected(choice) }
+
+  io.write_stdout(report.page(choices)) catch e {
     fail Failure { outcome: :no_saw_list, message: "the saw list is incomplete: {e}" }
   }
 
-  if plans.any(plan => plan.has_shortage()) { :some_short } else { :all_cut }
+  if choices.any(choice => choice.plan.has_shortage()) { :some_short } else { :all_cut }
 }
 
 fn main() -> u8 {

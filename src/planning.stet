@@ -1,8 +1,19 @@
-// Gets a checked plan for each material.
+// Gets two checked plans for each material, and chooses the cheaper.
+import ./cost { Cost }
 import ./grouping { is_grouping }
-import ./job { Group, Order, Saw, Stock }
+import ./job { Group, Material, Order, Saw, Stock }
 import ./old_module { OldModule }
 import ./plan { Fault, Plan }
+import ./search
+
+pub table Planner | title: Str {
+  old_module      | "the old module"
+  search          | "the search"
+}
+
+pub fn Planner.other(self) -> Planner {
+  if self == :search { :old_module } else { :search }
+}
 
 // Why a planner's answer can't be used.
 pub type Rejection = no_answer | raised(Text) | wrong(Fault)
@@ -11,37 +22,90 @@ pub Rejection is Shown {
   fn text(self) -> Text {
     match self {
       :no_answer => "it gave no usable answer"
-      :raised(message) => "it failed with {message}"
+      :raised(message) => "it stopped with an error: {message}"
       :wrong(fault) => fault.message
     }
   }
 }
 
-pub fn plan_all(orders: [Order], rack: [Stock], saw: Saw) -> List<Plan> {
-  claim if succeeds { is_grouping(result.map(plan => plan.group), orders, rack) }
-  claim if succeeds {
-    every plan in result { plan.saw == saw }
+type Attempt = passed(Plan) | rejected(Rejection)
+
+// What became of the plan that wasn't chosen.
+pub type Rival = beaten(Cost) | rejected(Rejection)
+
+pub data Choice { plan: Plan, planner: Planner, rival: Rival }
+
+pub data NoPlan { material: Material, old_module: Rejection, search: Rejection }
+
+pub NoPlan is Shown {
+  fn text(self) -> Text {
+    "neither plan for {@material} can be used. The old module's: {@old_module}. The search's: {@search}"
   }
-
-  var plans = List<Plan>()
-  groups = grouping.by_material(orders, rack)
-  for at, group in groups {
-    invariant plans.map(plan => plan.group) == groups[..at]
-
-    plans.push(old_plan(group, saw))
-  }
-
-  plans
 }
 
-fn old_plan(group: Group, saw: Saw) -> Plan {
-  claim if succeeds { result.group == group and result.saw == saw }
+pub fn plan_all(orders: [Order], rack: [Stock], saw: Saw) -> List<Choice> {
+  claim if succeeds {
+    is_grouping(result.map(choice => choice.plan.group), orders, rack)
+  }
+
+  claim if succeeds {
+    every choice in result { choice.plan.saw == saw }
+  }
+
+  var choices = List<Choice>()
+  groups = grouping.by_material(orders, rack)
+  for at, group in groups {
+    invariant choices.map(choice => choice.plan.group) == groups[..at]
+
+    choices.push(choose(group.material, old_attempt(group, saw), search_attempt(group, saw)))
+  }
+
+  choices
+}
+
+// On a tie, the workshop gets the plan that it's used to.
+fn choose(material: Material, by_old: Attempt, by_search: Attempt) -> Choice {
+  claim succeeds == (by_old is :passed(_) or by_search is :passed(_))
+  claim if succeeds {
+    (if result.planner == :search { by_search } else { by_old }) == :passed(result.plan)
+  }
+
+  claim if succeeds and by_old is :passed(plan) { Cost.of(result.plan) <= Cost.of(plan) }
+  claim if succeeds and by_search is :passed(plan) { Cost.of(result.plan) <= Cost.of(plan) }
+
+  match (by_old, by_search) {
+    (:passed(old_plan), :passed(new_plan)) => {
+      (old_cost, new_cost) = (Cost.of(old_plan), Cost.of(new_plan))
+      if new_cost < old_cost {
+        Choice { plan: new_plan, planner: :search, rival: :beaten(old_cost) }
+      } else {
+        Choice { plan: old_plan, planner: :old_module, rival: :beaten(new_cost) }
+      }
+    }
+    (:passed(plan), :rejected(why)) => Choice { plan, planner: :old_module, rival: :rejected(why) }
+    (:rejected(why), :passed(plan)) => Choice { plan, planner: :search, rival: :rejected(why) }
+    (:rejected(old_why), :rejected(new_why)) => fail NoPlan {
+      material,
+      old_module: old_why,
+      search: new_why,
+    }
+  }
+}
+
+fn old_attempt(group: Group, saw: Saw) -> Attempt {
+  claim if result is :passed(plan) { plan.group == group and plan.saw == saw }
 
   patterns = match OldModule.longest_first(group, saw.kerf) {
     :ok(patterns) => patterns
-    :failed(error) => fail Rejection.raised(error.message)
-    :timed_out | :canceled | :malformed => fail Rejection.no_answer
+    :failed(error) => return :rejected(:raised(error.message))
+    :timed_out | :canceled | :malformed => return :rejected(:no_answer)
   }
 
-  Plan.checked(group, saw, patterns) catch fault { fail Rejection.wrong(fault) }
+  :passed(Plan.checked(group, saw, patterns) catch fault { return :rejected(:wrong(fault)) })
+}
+
+fn search_attempt(group: Group, saw: Saw) -> Attempt {
+  claim if result is :passed(plan) { plan.group == group and plan.saw == saw }
+
+  :passed(search.best_plan(group, saw) catch fault { return :rejected(:wrong(fault)) })
 }

@@ -1,13 +1,15 @@
+import glue
 import ./samples { SmallJob, bars, oak, offcuts, order, pattern, usual_saw }
 
 test "the old module cuts the longest piece first, from an offcut if it can" {
   group = oak([order(300.5, 2), order(800, 1)], [bars(1000, 5), offcuts(850, 1)])
-  expect old_plan(group, usual_saw).layouts.map(layout => layout.pattern)
+  :passed(plan) = old_attempt(group, usual_saw) else panic("the plan was rejected")
+  expect plan.layouts.map(layout => layout.pattern)
     == [pattern(1, 1, [(1, 1)]), pattern(0, 1, [(0, 2)])]
 }
 
 test "the old module's plan always passes the check" (job: SmallJob) {
-  _ = old_plan(job.group(), job.saw())
+  expect old_attempt(job.group(), job.saw()) is :passed(_)
 }
 
 test "it passes with lengths and counts of any size" (
@@ -19,17 +21,39 @@ test "it passes with lengths and counts of any size" (
     orders.map(it => Order { ..it, material: "oak" }),
     rack.map(it => Stock { ..it, material: "oak" }),
   )
-  _ = old_plan(group, saw)
+  expect old_attempt(group, saw) is :passed(_)
 }
 
-test "an old plan that uses an offcut twice is refused" {
+test "an old plan that uses an offcut twice is refused, and the search's is used" {
   OldModule.longest_first.answer_next(:ok([pattern(0, 2, [(0, 1)])]))
-  expect old_plan(oak([order(800, 2)], [offcuts(850, 1)]), usual_saw) fails Rejection.wrong(
-    :too_many_bars
-  )
+  choice = plan_all([order(800, 2)], [offcuts(850, 1)], usual_saw)[0]
+  expect choice.planner == :search and choice.rival == :rejected(:wrong(:too_many_bars))
+  expect choice.plan.short == [1]
+}
+
+test "the search's plan is used if the old module gives none" {
+  OldModule.longest_first.answer_next(each(:malformed, :failed(glue.LibraryError {
+    message: "oops",
+  })))
+
+  choice = plan_all([order(800, 1)], [offcuts(850, 1)], usual_saw)[0]
+  expect choice.planner == :search and choice.rival is :rejected(:no_answer | :raised(_))
 }
 
 test "a piece is never cut from another material" {
-  plans = plan_all([Order { ..order(100, 2), material: "pine" }], [bars(1000, 1)], usual_saw)
-  expect plans.map(plan => plan.short) == [[2], []] and plans.all(plan => plan.layouts.is_empty())
+  choices = plan_all([Order { ..order(100, 2), material: "pine" }], [bars(1000, 1)], usual_saw)
+  expect choices.map(choice => choice.plan.short) == [[2], []]
+  expect choices.all(choice => choice.plan.layouts.is_empty())
+}
+
+test "the cheaper plan is chosen, and the old one on a tie" {
+  group = oak([order(400, 2)], [bars(1000, 2)])
+  cheap = Attempt.passed(Plan.checked(group, usual_saw, [pattern(0, 1, [(0, 2)])]))
+  dear = Attempt.passed(Plan.checked(group, usual_saw, [pattern(0, 2, [(0, 1)])]))
+  wrong = Attempt.rejected(:wrong(:overfull_bar))
+  expect choose("oak", dear, cheap).planner == :search
+  expect choose("oak", cheap, dear).planner == :old_module
+  expect choose("oak", cheap, cheap).planner == :old_module
+  expect choose("oak", dear, wrong).planner == :old_module
+  expect choose("oak", wrong, wrong) fails NoPlan { .. }
 }

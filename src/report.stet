@@ -1,27 +1,37 @@
 // The page that's printed: the saw list, what's short, and the updated rack.
 import printf
+import ./cost { Cost }
 import ./job { Order, plain }
 import ./plan { Layout, Plan }
+import ./planning { Choice }
 import ./restock
 import ./sheets
 
-pub fn page(plans: [Plan]) -> Text {
+pub fn page(choices: [Choice]) -> Text {
   var text = "SAW LIST\n"
-  for plan in plans {
-    if not plan.layouts.is_empty() { text.add("\n{saw_list(plan)}") }
+  for choice in choices {
+    if not choice.plan.layouts.is_empty() { text.add("\n{saw_list(choice)}") }
   }
 
-  if plans.any(plan => plan.has_shortage()) {
+  if choices.any(choice => choice.plan.has_shortage()) {
     text.add("\nSHORT\n")
-    for plan in plans { text.add(shortages(plan)) }
+    for choice in choices { text.add(shortages(choice.plan)) }
   }
 
-  rack = plans.flat_map(plan => restock.updated_rack(plan))
+  rack = choices.flat_map(choice => restock.updated_rack(choice.plan))
   text + "\nUPDATED RACK\n{sheets.write_rack(rack)}"
 }
 
-fn saw_list(plan: Plan) -> Text {
+fn saw_list(choice: Choice) -> Text {
+  plan = choice.plan
+  rival = match choice.rival {
+    :beaten(cost) => "{cost}"
+    :rejected(_) => "rejected"
+  }
+
   var text = "{plan.group.material}\n"
+  text.add("  Planned by {choice.planner.title}: {Cost.of(plan)}")
+  text.add(" ({choice.planner.other().title}: {rival})\n")
   for layout in plan.layouts { text.add(instructions(plan, layout)) }
   text
 }
