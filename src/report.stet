@@ -39,7 +39,7 @@ fn saw_list(choice: Choice) -> Text {
 fn instructions(plan: Plan, layout: Layout) -> Text {
   pattern = layout.pattern
   stock = plan.group.rack[pattern.stock]
-  source = pattern.bars.with_noun(stock.kind.name, "{stock.kind.name}s")
+  source = "{pattern.bars} {stock.kind.name}{if pattern.bars > 1 { "s" } else { "" }}"
   each_one = if pattern.bars > 1 { " each" } else { "" }
 
   var text = "  Take {source} of {plain(stock.length)}, and cut{each_one} into:\n"

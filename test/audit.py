@@ -1,0 +1,148 @@
+#!/usr/bin/env python3
+"""Runs the built program on random jobs, and holds the page that it prints to the rules in NOTES.md.
+
+It reads only what a person at the saw would, so it covers the printing, which no claim does.
+"""
+
+import csv
+import os
+import random
+import re
+import subprocess
+import sys
+from collections import Counter, namedtuple
+from decimal import Decimal
+from pathlib import Path
+
+sys.dont_write_bytecode = True
+sys.path.insert(0, str(Path(__file__).resolve().parent.parent / "legacy"))
+
+import cutlist
+
+Order = namedtuple("Order", "material length quantity label")
+Bar = namedtuple("Bar", "material kind length bars pieces blade fate remainder")
+
+
+class Row(namedtuple("Row", "material kind length count")):
+    is_offcut = property(lambda self: self.kind == "offcut")
+
+
+def run(orders, rack, kerf, keep):
+    for name, kind, rows in [("orders.csv", Order, orders), ("rack.csv", Row, rack)]:
+        with open(name, "w", newline="") as file:
+            csv.writer(file).writerows([kind._fields, *rows])
+    command = [os.environ["PROGRAM"], "orders.csv", "rack.csv", "--kerf", str(kerf), "--keep", str(keep)]
+    return subprocess.run(command, capture_output=True, text=True)
+
+
+def read_page(page):
+    """Returns the bars, the short pieces and the updated rack. A piece is (material, length, label)."""
+    page, sheet = page.split("\nUPDATED RACK\n")
+    saw_list, _, shortages = page.partition("\nSHORT\n")
+
+    bars = []
+    for line in saw_list.splitlines()[1:]:
+        if found := re.fullmatch(r"  Take (\d+) (bar|offcut)s? of (\S+), and cut( each)? into:", line):
+            count, kind, length, pieces = int(found[1]), found[2], Decimal(found[3]), Counter()
+        elif found := re.fullmatch(r"    (\d+) x (\S+)  (.+)", line):
+            pieces[material, Decimal(found[2]), found[3]] += int(found[1])
+        elif found := re.fullmatch(r"    blade (\S+), (save|scrap|nothing) (\S+)", line):
+            remainder = 0 if found[2] == "nothing" else Decimal(found[3])
+            bars.append(Bar(material, kind, length, count, pieces, Decimal(found[1]), found[2], remainder))
+        elif line and not line.startswith("  Planned by "):
+            assert not line.startswith(" "), line
+            material = line
+
+    short = Counter()
+    for line in shortages.splitlines():
+        found = re.fullmatch(r"  (.+): (\d+) x (\S+)  (.+)", line)
+        short[found[1], Decimal(found[3]), found[4]] += int(found[2])
+
+    rows = list(csv.reader(sheet.splitlines()))[1:]
+    return bars, short, [Row(name, kind, Decimal(length), int(count)) for name, kind, length, count in rows]
+
+
+def tally(rack):
+    held = Counter()
+    for row in rack:
+        held[row.material, row.kind, row.length] += row.count
+    return held
+
+
+def worth(kind, length):
+    return length / 2 if kind == "offcut" else length
+
+
+def old_cost(orders, rack, kerf, keep):
+    """Returns the length that the old module leaves short, and the worth that it takes from the rack."""
+    short, spent = sum(order.length * order.quantity for order in orders), 0
+    for stock, bars, cuts in cutlist.longest_first(orders, rack, kerf):
+        row = rack[stock]
+        short -= bars * sum(orders[at].length * count for at, count in cuts)
+        remainder = row.length - sum((orders[at].length + kerf) * count for at, count in cuts)
+        spent += bars * (worth(row.kind, row.length) - (remainder / 2 if remainder >= keep else 0))
+    return short, spent
+
+
+def audit(orders, rack, kerf, keep):
+    ran = run(orders, rack, kerf, keep)
+    assert ran.stderr == "", ran.stderr
+    bars, short, updated = read_page(ran.stdout)
+    assert ran.returncode == (1 if short else 0)
+
+    made, taken, saved, ordered = Counter(), Counter(), Counter(), Counter()
+    for bar in bars:
+        left = bar.length
+        for piece, count in bar.pieces.items():
+            left -= count * (piece[1] + kerf)
+            made[piece] += bar.bars * count
+        assert left >= -kerf and bar.remainder == max(left, 0), bar
+        assert sum(p[1] * n for p, n in bar.pieces.items()) + bar.blade + bar.remainder == bar.length, bar
+        assert (bar.fate == "save") == (bar.remainder >= keep), bar
+        taken[bar.material, bar.kind, bar.length] += bar.bars
+        if bar.fate == "save":
+            saved[bar.material, "offcut", bar.remainder] += bar.bars
+
+    for order in orders:
+        ordered[order.material, order.length, order.label] += order.quantity
+    assert made + short == ordered
+    assert taken <= tally(rack)
+    assert tally(updated) == tally(rack) - taken + saved
+
+    longest_left = Counter()
+    for material, length in [(r.material, r.length) for r in updated] + [(b.material, b.remainder) for b in bars]:
+        longest_left[material] = max(longest_left[material], length)
+    assert all(length > longest_left[material] for material, length, _ in short)
+
+    for material, (its_orders, its_rack) in cutlist.group_by_material(orders, rack).items():
+        missing = sum(length * count for (name, length, _), count in short.items() if name == material)
+        before = sum(worth(row.kind, row.length) * row.count for row in its_rack)
+        after = sum(worth(row.kind, row.length) * row.count for row in updated if row.material == material)
+        assert (missing, before - after) <= old_cost(its_orders, its_rack, kerf, keep), material
+
+
+def random_job(rng, materials, order_rows, offcut_rows, most_pieces, most_bars):
+    names = [f"steel, {size} x {size}" for size in range(materials)]
+    step = rng.choice([Decimal("0.01"), 1, 250])
+
+    def length(longest):
+        return Decimal(step * rng.randint(max(int(50 / step), 1), int(longest / step)))
+
+    orders = [
+        Order(rng.choice(names), length(4500), rng.randint(0, most_pieces), f"part {at}")
+        for at in range(order_rows)
+    ]
+    rack = [Row(name, "bar", Decimal(size), rng.randint(0, most_bars)) for name in names for size in (4000, 6000)]
+    rack += [Row(rng.choice(names), "offcut", length(3000), rng.randint(1, 2)) for _ in range(offcut_rows)]
+    return orders, rack, rng.choice([0, 3, Decimal("3.25")]), rng.choice([1, 300, 1000])
+
+
+rng = random.Random(1)
+for _ in range(60):
+    audit(*random_job(rng, 3, rng.randint(0, 20), rng.randint(0, 12), 6, 8))
+
+# Large jobs: the largest counts, many materials, and many rows of one with plenty of stock or too little.
+audit(*random_job(rng, 2, 200, 50, 10**9, 10**9))
+audit(*random_job(rng, 100, 2000, 1000, 10, 100))
+audit(*random_job(rng, 1, 5000, 1000, 10, 10**6))
+audit(*random_job(rng, 1, 5000, 1000, 10, 1000))
