@@ -6,8 +6,12 @@ import ./knapsack { Fill, Item, Saving }
 import ./plan { Cut, Pattern }
 
 // How a round rates things. `densities` has the value per unit of each length that's ordered, on
-// the scale of `cost.worth`.
-pub data Prices { densities: Map<Length, F64>, favors_saving: Bool }
+// the scale of `cost.worth`. An offcut's yield is multiplied by `offcut_appeal`.
+pub data Prices {
+  densities: Map<Length, F64>,
+  favors_saving: Bool = true,
+  offcut_appeal: F64 = 1.0,
+}
 
 // `steps` is the work that it took.
 pub data Proposal { patterns: List<Pattern>, steps: Int }
@@ -21,6 +25,7 @@ type Round {
   group: read Group,
   saw: Saw,
   saving: Saving,
+  offcut_appeal: F64,
   items: List<Item>,
   queues: List<List<Size>>,
   wanted: List<Int>,
@@ -82,6 +87,7 @@ fn Round.new(group: Group, saw: Saw, prices: Prices) -> Round {
       least: saw.keep.units + saw.kerf.units,
       density: if prices.favors_saving { F64(cost.worth_per_hundredth(:offcut)) } else { 0.0 },
     },
+    offcut_appeal: prices.offcut_appeal,
     items,
     queues,
     wanted: group.orders.map(order => order.quantity),
@@ -101,7 +107,8 @@ fn Round.offer(edit self, row: Size) -> Offer? {
 
   remainder = Millimetres.units(fill.room - @saw.kerf.units)
   saved = if @saving.value(fill.room) > 0.0 { cost.worth(:offcut, remainder) } else { 0 }
-  Offer { fill, yield: fill.value / F64(cost.worth(stock.kind, stock.length) - saved) }
+  appeal = if stock.kind == :offcut { @offcut_appeal } else { 1.0 }
+  Offer { fill, yield: appeal * fill.value / F64(cost.worth(stock.kind, stock.length) - saved) }
 }
 
 fn Round.can_cut(self, row: Size, fill: Fill) -> Bool {

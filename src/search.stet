@@ -16,12 +16,13 @@ const max_steps = 200_000_000
 pub fn best_plan(group: Group, saw: Saw) -> Plan {
   claim if succeeds { result.group == group and result.saw == saw }
 
-  var densities = first_densities(group), rng = random.new(1), steps = 0
-  var best = run_round(group, saw, densities, edit steps), latest = copy best
+  var prices = Prices { densities: first_densities(group) }, rng = random.new(1), steps = 0
+  var best = run_round(group, saw, prices, edit steps), latest = copy best
   for _ in 1..max_rounds {
     if steps >= max_steps { break }
-    correct(edit densities, latest, edit rng)
-    latest = run_round(group, saw, densities, edit steps)
+    correct(edit prices.densities, latest, edit rng)
+    prices.offcut_appeal = draw_offcut_appeal(edit rng)
+    latest = run_round(group, saw, prices, edit steps)
     if Cost.of(latest) < Cost.of(best) { best = latest }
   }
 
@@ -29,13 +30,13 @@ pub fn best_plan(group: Group, saw: Saw) -> Plan {
 }
 
 // Remainders are only worth favoring while there's stock enough for every piece that could be cut.
-fn run_round(group: Group, saw: Saw, densities: Map<Length, F64>, edit steps: Int) -> Plan {
+fn run_round(group: Group, saw: Saw, prices: Prices, edit steps: Int) -> Plan {
   claim if succeeds { result.group == group and result.saw == saw }
 
-  thrifty = round.propose(group, saw, Prices { densities, favors_saving: true })
+  thrifty = round.propose(group, saw, prices)
   steps += thrifty.steps
   Plan.checked(group, saw, thrifty.patterns) catch Fault.needless_shortage {
-    packed = round.propose(group, saw, Prices { densities, favors_saving: false })
+    packed = round.propose(group, saw, Prices { ..prices, favors_saving: false })
     steps += packed.steps
     Plan.checked(group, saw, packed.patterns)
   }
@@ -53,6 +54,12 @@ fn long_piece_premium(length: Length) -> F64 { F64(length).pow(length_exponent) 
 
 fn first_densities(group: Group) -> Map<Length, F64> {
   Map.of(group.orders, order => (order.length, bar_density * long_piece_premium(order.length)))
+}
+
+// An offcut is so cheap that it always gets the first pick of the pieces, even of those that would
+// have fitted in a full bar's scrap. So half of the rounds hold offcuts back.
+fn draw_offcut_appeal(edit rng: random.Rng) -> F64 {
+  if rng.chance(0.5) { 1.0 } else { 0.3 + 0.5 * rng.float() }
 }
 
 // Moves each length's value part of the way toward what its pieces cost in this plan. The random

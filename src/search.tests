@@ -6,8 +6,16 @@ test "later rounds find the plan that the first one misses" {
   // The four short pieces fill a bar best, but then each long one needs a bar to itself.
   group = oak([order(700, 4), order(247, 4)], [bars(1000, 9)])
   var steps = 0
-  expect Cost.of(run_round(group, usual_saw, first_densities(group), edit steps)).bars == 5
+  expect Cost.of(
+    run_round(group, usual_saw, Prices { densities: first_densities(group) }, edit steps)
+  ).bars == 5
   expect Cost.of(best_plan(group, usual_saw)).bars == 4
+}
+
+test "an offcut is left alone if its pieces fit in what would be scrap" {
+  orders = [order(2300, 4), order(1820, 8), order(640, 4)]
+  plan = best_plan(oak(orders, [bars(6000, 10), offcuts(1350, 1)]), usual_saw)
+  expect plan.unused == [5, 1]
 }
 
 test "a remainder isn't saved while a piece that fits it is short" {
