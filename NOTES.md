@@ -17,3 +17,18 @@
 4. A piece is never reported short while something that it could be cut from is left over.
 5. The updated rack is the old rack, less the bars that were cut, plus the remainders that were saved.
 6. The saw list is never worse than the one that the old module would have given.
+
+## Other rules
+- The blade takes its width after every piece. The last piece on a bar may end closer to the end
+  than that, and then the blade takes only what's left.
+- Materials match only if they're spelled alike, apart from spaces around them, so "Oak" isn't "oak".
+  A name can't be blank or hold control characters.
+- A length is at most 1,000,000 and a count at most 1,000,000,000, so that the arithmetic is exact.
+  A count may be 0. Columns with other names are ignored.
+- On a tie, the old module's plan is printed. The same files and options always give the same page.
+- If one plan fails its check, that's reported on standard error and the other is printed. If both
+  do, or the grouping does, nothing is printed.
+- When stock runs out, no order has priority: the aim is to cut the most length. Orders of the same
+  length and material are served from the top of the file down.
+- The updated rack joins rows that are alike, while their count stays within the limit, and leaves
+  out empty rows. An offcut that isn't used stays in it, even if it's shorter than `--keep`.
