@@ -136,6 +136,7 @@ fn lay_out(pattern: Pattern, orders: [Order], rack: [Stock], saw: Saw) -> Layout
   // The last cut may run off the end of the bar, so `room` can fall below zero by one kerf.
   var room = stock.length.units, uncut = stock.length.units
   for at, cut in pattern.cuts {
+    // `uncut` is what the pieces leave of the bar, and `room` is that less a kerf for each piece.
     invariant uncut == stock.length.units - pieces_length(pattern.cuts[..at], orders)
     invariant room == uncut - pattern.cuts[..at].sum(it => it.count) * saw.kerf.units
 
