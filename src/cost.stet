@@ -1,6 +1,6 @@
 // What a plan costs, so that two can be compared.
 import ./job { Kind, Millimetres, Saw, Stock }
-import ./plan { Plan }
+import ./plan { Layout, Plan }
 
 // Costs are compared a field at a time, so no saving makes up for cutting less of the order.
 pub data Cost {
@@ -10,6 +10,49 @@ pub data Cost {
 }
 
 pub Cost is Ordered
+
+// README.md's "Which plan is cheaper", in terms that share no code with `Cost.of`.
+pub spec fn is_cheaper(a: Plan, b: Plan) -> Bool {
+  if length_short(a) != length_short(b) { return length_short(a) < length_short(b) }
+  if worth_lost(a) != worth_lost(b) { return worth_lost(a) < worth_lost(b) }
+  bars_sawn(a.layouts) < bars_sawn(b.layouts)
+}
+
+pub spec fn is_cost_of(cost: Cost, plan: Plan) -> Bool {
+  cost.short == length_short(plan)
+    and cost.stock == worth_lost(plan)
+    and cost.bars == bars_sawn(plan.layouts)
+}
+
+pub spec fn length_short(plan: Plan) -> Int {
+  range_list(0, plan.short.size).sum(at => plan.short[at] * plan.group.orders[at].length.units)
+}
+
+// The length taken from the rack less the length saved back to it, with offcuts counted at half.
+// Lengths are in hundredths of a millimetre and this is in thousandths, so 10 is whole and 5 half.
+pub spec fn worth_lost(plan: Plan) -> Int {
+  10 * length_taken(plan.layouts, plan.group.rack, :bar)
+    + 5 * length_taken(plan.layouts, plan.group.rack, :offcut)
+    - 5 * length_saved(plan.layouts, plan.saw)
+}
+
+pub spec fn length_taken(layouts: [Layout], rack: [Stock], kind: Kind) -> Int {
+  layouts.sum(layout => if rack.get(layout.pattern.stock) is some(stock) and stock.kind == kind {
+    layout.pattern.bars * stock.length.units
+  } else {
+    0
+  })
+}
+
+pub spec fn length_saved(layouts: [Layout], saw: Saw) -> Int {
+  layouts.sum(layout => if layout.remainder >= saw.keep {
+    layout.pattern.bars * layout.remainder.units
+  } else {
+    0
+  })
+}
+
+pub spec fn bars_sawn(layouts: [Layout]) -> Int { layouts.sum(layout => layout.pattern.bars) }
 
 pub Cost is Shown {
   fn text(self) -> Text {
@@ -39,6 +82,11 @@ pub fn of_bar(stock: Stock, remainder: Millimetres, saw: Saw) -> Int {
 }
 
 pub fn Cost.of(plan: Plan) -> Cost {
+  claim is_cost_of(result, plan)
+
+  // No plan seems to make stock out of nothing, or to get its bars for free.
+  claim result.stock >= result.bars >= 0 and result.short >= 0
+
   var cost = Cost { short: 0, stock: 0, bars: 0 }
   for at, order in plan.group.orders { cost.short += i128(plan.short[at]) * order.length.units }
 

@@ -25,5 +25,12 @@ test "no saving makes up for a piece that's short" {
   expect cost_of([bars(9000, 2)], [pattern(0, 2, [(0, 1)])]) < short
 }
 
+test "of two plans that cost the same, the one with fewer bars is cheaper" {
+  rack = [bars(450, 2), bars(900, 1)]
+  expect cost_of(rack, [pattern(1, 1, [(0, 2)])]) == Cost { short: 0, stock: 900_000, bars: 1 }
+  expect cost_of(rack, [pattern(0, 2, [(0, 1)])]) == Cost { short: 0, stock: 900_000, bars: 2 }
+  expect cost_of(rack, [pattern(1, 1, [(0, 2)])]) < cost_of(rack, [pattern(0, 2, [(0, 1)])])
+}
+
 expect "{Cost { short: 0, stock: 3_000_000, bars: 1 }}" == "cost 3000 from 1 bar"
 expect "{Cost { short: 1050, stock: 5, bars: 2 }}" == "cost 0.005 from 2 bars, 10.5 short"

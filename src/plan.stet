@@ -35,6 +35,8 @@ pub type Plan {
   claim @short.size == @group.orders.size and @unused.size == @group.rack.size
   // For every bar, the pieces, blade losses and remainder add up exactly to its length.
   claim every layout in @layouts { adds_up(layout, @group.orders, @group.rack, @saw) }
+  // No bar is taken without being cut, so none is just turned into an offcut.
+  claim every layout in @layouts { is_cut_into(layout, @group.rack) }
   // Each ordered piece is cut once from the right material, or reported short.
   claim every layout in @layouts {
     is_right_material(layout.pattern, @group.orders, @group.rack)
@@ -58,6 +60,11 @@ pub spec fn adds_up(layout: Layout, orders: [Order], rack: [Stock], saw: Saw) ->
   pieces_length(cuts, orders) + blade_loss + remainder == stock.length.units
     and (pieces - 1) * kerf <= blade_loss <= pieces * kerf
     and (remainder == 0 or blade_loss == pieces * kerf)
+}
+
+pub spec fn is_cut_into(layout: Layout, rack: [Stock]) -> Bool {
+  stock = rack.get(layout.pattern.stock) else return false
+  layout.pattern.cuts.size > 0 and layout.remainder < stock.length
 }
 
 pub spec fn pieces_length(cuts: [Cut], orders: [Order]) -> Int {
@@ -128,7 +135,9 @@ fn lay_out(pattern: Pattern, orders: [Order], rack: [Stock], saw: Saw) -> Layout
     result.pattern == pattern and is_right_material(pattern, orders, rack)
   }
 
-  claim if succeeds { adds_up(result, orders, rack, saw) }
+  claim if succeeds {
+    adds_up(result, orders, rack, saw) and is_cut_into(result, rack)
+  }
 
   stock = rack.get(pattern.stock) else fail Fault.unknown_stock
   if pattern.cuts.is_empty() { fail Fault.uncut_bar }

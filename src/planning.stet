@@ -1,5 +1,5 @@
 // Gets two checked plans for each material, and chooses the cheaper.
-import ./cost { Cost }
+import ./cost { Cost, is_cheaper }
 import ./grouping { is_grouping }
 import ./job { Group, Material, Order, Saw, Stock }
 import ./old_module { OldModule }
@@ -70,8 +70,8 @@ fn choose(material: Material, by_old: Attempt, by_search: Attempt) -> Choice {
     (if result.planner == :search { by_search } else { by_old }) == :passed(result.plan)
   }
 
-  claim if succeeds and by_old is :passed(plan) { Cost.of(result.plan) <= Cost.of(plan) }
-  claim if succeeds and by_search is :passed(plan) { Cost.of(result.plan) <= Cost.of(plan) }
+  claim if succeeds and by_old is :passed(plan) { not is_cheaper(plan, result.plan) }
+  claim if succeeds and by_search is :passed(plan) { not is_cheaper(plan, result.plan) }
 
   match (by_old, by_search) {
     (:passed(old_plan), :passed(new_plan)) => {
