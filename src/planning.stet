@@ -1,5 +1,5 @@
 // Gets two checked plans for each material, and chooses the cheaper.
-import ./cost { Cost, is_cheaper }
+import ./cost { Cost, is_cheaper, is_cost_of }
 import ./grouping { is_grouping }
 import ./job { Group, Material, Order, Saw, Stock }
 import ./old_module { OldModule }
@@ -43,6 +43,46 @@ pub NoPlan is Shown {
   }
 }
 
+// Whether `choice` gives the right account of the plan that `planner` made. Either that's the plan
+// that was chosen, or it lost and the rival's cost is its cost. On a tie, the search's loses.
+pub spec fn accounts_for(choice: Choice, planner: Planner, plan: Plan) -> Bool {
+  if choice.planner == planner { return choice.plan == plan }
+  :beaten(cost) = choice.rival else return false
+  is_cost_of(cost, plan)
+    and if planner == :search {
+      not is_cheaper(plan, choice.plan)
+    } else {
+      is_cheaper(choice.plan, plan)
+    }
+}
+
+pub spec fn reports_rejection(choice: Choice, planner: Planner) -> Bool {
+  choice.planner != planner and choice.rival is :rejected(_)
+}
+
+// The old module was asked about this very group and blade. If its answer passes the check, the
+// choice is no worse, and if it doesn't, the choice says so.
+pub spec fn is_no_worse_than_old(choice: Choice) -> Bool {
+  (group, saw) = (choice.plan.group, choice.plan.saw)
+  any OldModule.longest_first(asked, kerf) returned answer {
+    asked == group
+      and kerf == saw.kerf
+      and if answer is :ok(patterns) and Plan.checked(group, saw, patterns) returns plan {
+        not is_cheaper(plan, choice.plan) and accounts_for(choice, :old_module, plan)
+      } else {
+        reports_rejection(choice, :old_module)
+      }
+  }
+}
+
+pub spec fn is_no_worse_than_search(choice: Choice) -> Bool {
+  if search.best_plan(choice.plan.group, choice.plan.saw) returns plan {
+    not is_cheaper(plan, choice.plan) and accounts_for(choice, :search, plan)
+  } else {
+    reports_rejection(choice, :search)
+  }
+}
+
 pub fn plan_all(orders: [Order], rack: [Stock], saw: Saw) -> List<Choice> {
   claim if succeeds {
     is_grouping(result.map(choice => choice.plan.group), orders, rack)
@@ -52,15 +92,37 @@ pub fn plan_all(orders: [Order], rack: [Stock], saw: Saw) -> List<Choice> {
     every choice in result { choice.plan.saw == saw }
   }
 
+  claim if succeeds {
+    every choice in result {
+      is_no_worse_than_old(choice) and is_no_worse_than_search(choice)
+    }
+  }
+
+  // With the first claim, this says that the old module is asked just once about each material.
+  claim if succeeds { OldModule.longest_first.calls.size == result.size }
+
   var choices = List<Choice>()
   groups = grouping.by_material(orders, rack)
   for at, group in groups {
     invariant choices.map(choice => choice.plan.group) == groups[..at]
+    invariant every choice in choices { is_no_worse_than_old(choice) }
+    invariant OldModule.longest_first.calls.size == choices.size
 
-    choices.push(choose(group.material, old_attempt(group, saw), search_attempt(group, saw)))
+    choices.push(plan_group(group, saw))
   }
 
   choices
+}
+
+fn plan_group(group: Group, saw: Saw) -> Choice {
+  claim if succeeds { result.plan.group == group and result.plan.saw == saw }
+  claim if succeeds {
+    is_no_worse_than_old(result) and is_no_worse_than_search(result)
+  }
+
+  claim OldModule.longest_first.calls.size == 1
+
+  choose(group.material, old_attempt(group, saw), search_attempt(group, saw))
 }
 
 // On a tie, the workshop gets the plan that it's used to.

@@ -57,3 +57,9 @@ test "the cheaper plan is chosen, and the old one on a tie" {
   expect choose("oak", dear, wrong).planner == :old_module
   expect choose("oak", wrong, wrong) fails NoPlan { .. }
 }
+
+test "if neither plan can be used, both reasons are given" {
+  no_plan = NoPlan { material: "oak", old_module: :raised("oops"), search: :wrong(:uncut_bar) }
+  expect "{no_plan}"
+    == "neither plan for oak can be used. The old module's: it stopped with an error: oops. The search's: it takes a bar and cuts nothing from it"
+}
