@@ -103,15 +103,53 @@ pub spec fn is_out_of_stock(
     and (every layout in layouts { layout.remainder < length })
 }
 
+pub spec fn is_made_of(plan: Plan, group: Group, saw: Saw, patterns: [Pattern]) -> Bool {
+  plan.group == group and plan.saw == saw and plan.layouts.map(layout => layout.pattern) == patterns
+}
+
 // Fails with the first thing that's wrong with the patterns.
 pub fn Plan.checked(group: Group, saw: Saw, patterns: [Pattern]) -> Plan {
   claim if succeeds { result.group == group and result.saw == saw }
   claim if succeeds { result.layouts.map(layout => layout.pattern) == patterns }
 
+  // Patterns that could keep all of Plan's claims are never refused.
+  claim every sound: Plan {
+    if is_made_of(sound, group, saw, patterns) { succeeds }
+  }
+
   var layouts = List<Layout>()
   var short: List<Count> = group.orders.map(order => order.quantity)
   var unused: List<Count> = group.rack.map(stock => stock.count)
-  for pattern in patterns {
+  for at, pattern in patterns {
+    invariant every sound: Plan {
+      if is_made_of(sound, group, saw, patterns) { layouts == sound.layouts[..at] }
+    }
+
+    invariant every i, order in group.orders { pieces_cut(layouts, i) + short[i] == order.quantity }
+    invariant every row, stock in group.rack {
+      bars_taken(layouts, row) + unused[row] == stock.count
+    }
+
+    // In a sound plan this pattern fits its bar, and there are bars and orders left for it.
+    prove every sound: Plan {
+      if is_made_of(sound, group, saw, patterns) {
+        sound.layouts[at].pattern == pattern
+          and adds_up(sound.layouts[at], group.orders, group.rack, saw)
+          and is_cut_into(sound.layouts[at], group.rack)
+          and is_right_material(pattern, group.orders, group.rack)
+      }
+    }
+
+    prove every sound: Plan {
+      if is_made_of(sound, group, saw, patterns) {
+        pattern.bars <= unused[pattern.stock] and every order in 0..short.size {
+          pieces_from(pattern.cuts, pattern.bars, order) <= short[order]
+        }
+      }
+    } by {
+      first_layouts_use_less(sound.layouts, at)
+    }
+
     layout = lay_out(pattern, group.orders, group.rack, saw)
     take_pieces(edit short, pattern)
     unused[pattern.stock] =
@@ -139,6 +177,15 @@ fn lay_out(pattern: Pattern, orders: [Order], rack: [Stock], saw: Saw) -> Layout
     adds_up(result, orders, rack, saw) and is_cut_into(result, rack)
   }
 
+  claim every sound: Layout {
+    if sound.pattern == pattern
+        and is_right_material(pattern, orders, rack)
+        and adds_up(sound, orders, rack, saw)
+        and is_cut_into(sound, rack) {
+      succeeds and result == sound
+    }
+  }
+
   stock = rack.get(pattern.stock) else fail Fault.unknown_stock
   if pattern.cuts.is_empty() { fail Fault.uncut_bar }
 
@@ -153,6 +200,7 @@ fn lay_out(pattern: Pattern, orders: [Order], rack: [Stock], saw: Saw) -> Layout
     if order.material != stock.material { fail Fault.wrong_material }
     uncut -= cut.count * order.length.units
     room -= cut.count * (order.length.units + saw.kerf.units)
+    proof first_cuts_need_less(pattern.cuts, at + 1, orders, saw.kerf.units)
     if room < -saw.kerf.units { fail Fault.overfull_bar }
   }
 
@@ -171,6 +219,12 @@ fn take_pieces(edit short: [Count], pattern: Pattern) {
     }
   }
 
+  claim if fails {
+    any at in 0..short.size {
+      pieces_from(pattern.cuts, pattern.bars, at) > (old short)[at]
+    }
+  }
+
   for cut in pattern.cuts {
     short[cut.order] =
       Count.of(short[cut.order] - pattern.bars * cut.count) else fail Fault.too_many_pieces
@@ -186,4 +240,22 @@ fn could_cut(length: Millimetres, rack: [Stock], unused: [Count], layouts: [Layo
   }
 
   layouts.any(layout => layout.remainder >= length)
+}
+
+proof fn first_cuts_need_less(cuts: [Cut], size: Int, orders: [Order], kerf: Int) {
+  require 0 <= size <= cuts.size, kerf >= 0
+  claim pieces_length(cuts[..size], orders) <= pieces_length(cuts, orders)
+  claim cuts[..size].sum(cut => cut.count) * kerf <= cuts.sum(cut => cut.count) * kerf
+}
+
+proof fn first_layouts_use_less(layouts: [Layout], at: Int) {
+  require 0 <= at < layouts.size
+  claim every order: Int {
+    pieces_cut(layouts[..at], order)
+        + pieces_from(layouts[at].pattern.cuts, layouts[at].pattern.bars, order)
+      <= pieces_cut(layouts, order)
+  }
+
+  claim bars_taken(layouts[..at], layouts[at].pattern.stock) + layouts[at].pattern.bars
+    <= bars_taken(layouts, layouts[at].pattern.stock)
 }
