@@ -8,6 +8,8 @@ import ./restock
 import ./sheets
 
 pub fn page(choices: [Choice]) -> Text {
+  claim result.ends_with("\nUPDATED RACK\n{sheets.write_rack(restock.whole_rack(choices))}")
+
   var text = "SAW LIST\n"
   for choice in choices {
     if not choice.plan.layouts.is_empty() { text.add("\n{saw_list(choice)}") }
@@ -18,7 +20,7 @@ pub fn page(choices: [Choice]) -> Text {
     for choice in choices { text.add(shortages(choice.plan)) }
   }
 
-  rack = choices.flat_map(choice => restock.updated_rack(choice.plan))
+  rack = restock.whole_rack(choices)
   text + "\nUPDATED RACK\n{sheets.write_rack(rack)}"
 }
 

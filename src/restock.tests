@@ -16,3 +16,11 @@ test "rows stay apart if together they'd be too many to read back" {
   rack = [bars(500, 1_000_000_000), bars(500, 1)]
   expect updated_rack(Plan.checked(oak([], rack), usual_saw, [])) == rack
 }
+
+test "the whole rack keeps materials apart, and has those that nobody ordered" {
+  (ash, pine) =
+    (Stock { ..offcuts(500, 1), material: "ash" }, Stock { ..bars(1000, 2), material: "pine" })
+  orders = [order(497, 1), Order { ..order(497, 1), material: "pine" }]
+  expect whole_rack(planning.plan_all(orders, [ash, pine, bars(1000, 1)], usual_saw))
+    == [offcuts(500, 1), Stock { ..pine, count: 1 }, Stock { ..ash, material: "pine" }, ash]
+}
