@@ -1,4 +1,7 @@
 // The rack as it will be once a plan has been cut.
+part proofs/restock
+
+import ./cost { length_saved, length_taken, worth_lost }
 import ./grouping { is_grouping }
 import ./job { Count, Order, Stock }
 import ./plan { Layout, Plan, bars_taken }
@@ -58,14 +61,26 @@ pub fn updated_rack(plan: Plan) -> List<Stock> {
     all_not_taken(plan, sort)
   }
 
+  claim is_tidy(result)
+
+  // A plan's cost is just what the rack loses by it.
+  claim rack_worth(result) == rack_worth(plan.group.rack) - worth_lost(plan) by {
+    first_unused_worth(plan, plan.group.rack.size)
+  }
+
   var rack = List<Stock>()
   for row, stock in plan.group.rack {
+    invariant is_tidy(rack)
+    invariant rack_worth(rack) == unused_worth(plan, row)
     invariant every sort: Stock { held(rack, sort) == not_taken(plan, row, sort) }
 
     shelve(edit rack, Stock { ..stock, count: plan.unused[row] })
   }
 
   for at, layout in plan.layouts {
+    invariant is_tidy(rack)
+    invariant rack_worth(rack)
+      == unused_worth(plan, plan.group.rack.size) + 5 * length_saved(plan.layouts[..at], plan.saw)
     invariant every sort: Stock {
       held(rack, sort)
         == not_taken(plan, plan.group.rack.size, sort) + saved(plan, plan.layouts[..at], sort)
@@ -88,6 +103,9 @@ fn shelve(edit rack: List<Stock>, added: Stock) {
   claim every sort: Stock {
     held(rack, sort) == held(old rack, sort) + held([added], sort)
   }
+
+  claim rack_worth(rack) == rack_worth(old rack) + added.count * worth_of_one(added)
+  claim if is_tidy(old rack) { is_tidy(rack) }
 
   if added.count == 0 { return }
   for at in 0..rack.size {
@@ -116,6 +134,24 @@ pub spec fn held(rack: [Stock], sort: Stock) -> Int {
   rack.sum(stock => if is_alike(stock, sort) { stock.count } else { 0 })
 }
 
+// No row is empty, and rows that are alike stay apart only if one row couldn't hold both.
+pub spec fn is_tidy(rack: [Stock]) -> Bool {
+  every i in 0..rack.size {
+    rack[i].count > 0 and every j in 0..i {
+      not is_alike(rack[i], rack[j]) or rack[i].count + rack[j].count > 1_000_000_000
+    }
+  }
+}
+
+// This is on the scale of `cost.worth_lost`.
+pub spec fn rack_worth(rack: [Stock]) -> Int {
+  rack.sum(stock => stock.count * worth_of_one(stock))
+}
+
+pub spec fn worth_of_one(stock: Stock) -> Int {
+  if stock.kind == :bar { 10 * stock.length.units } else { 5 * stock.length.units }
+}
+
 pub spec fn taken(plan: Plan, sort: Stock) -> Int {
   plan.layouts.sum(layout => if is_taken_as(plan, layout, sort) { layout.pattern.bars } else { 0 })
 }
@@ -123,15 +159,6 @@ pub spec fn taken(plan: Plan, sort: Stock) -> Int {
 pub spec fn is_taken_as(plan: Plan, layout: Layout, sort: Stock) -> Bool {
   source = plan.group.rack.get(layout.pattern.stock) else return false
   is_alike(source, sort)
-}
-
-// Counts the bars that the plan leaves in the first `rows` rows of its rack.
-pub spec fn not_taken(plan: Plan, rows: Int, sort: Stock) -> Int {
-  if rows <= 0 { return 0 }
-  row = rows - 1
-  stock = plan.group.rack.get(row) else return 0
-  left = if is_alike(stock, sort) { stock.count - bars_taken(plan.layouts, row) } else { 0 }
-  not_taken(plan, row, sort) + left
 }
 
 pub spec fn saved(plan: Plan, layouts: [Layout], sort: Stock) -> Int {
@@ -144,27 +171,4 @@ pub spec fn is_saved_as(plan: Plan, layout: Layout, sort: Stock) -> Bool {
     and sort.kind == :offcut
     and sort.length == layout.remainder
     and layout.remainder >= plan.saw.keep
-}
-
-// Counting the bars that are taken row by row gives the same as counting them layout by layout.
-proof fn all_not_taken(plan: Plan, sort: Stock) {
-  claim not_taken(plan, plan.group.rack.size, sort)
-    == held(plan.group.rack, sort) - taken(plan, sort)
-
-  first_not_taken(plan, plan.group.rack.size, sort)
-}
-
-proof fn first_not_taken(plan: Plan, rows: Int, sort: Stock) {
-  require 0 <= rows <= plan.group.rack.size
-  claim not_taken(plan, rows, sort)
-    == held(plan.group.rack[..rows], sort)
-      - plan.layouts.sum(
-        layout => if layout.pattern.stock < rows and is_taken_as(plan, layout, sort) {
-          layout.pattern.bars
-        } else {
-          0
-        }
-      )
-
-  if rows > 0 { first_not_taken(plan, rows - 1, sort) }
 }
