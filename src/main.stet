@@ -2,9 +2,12 @@
 import cli
 import io
 import system
-import ./job { Length, LengthOrZero, Saw }
+import ./job { Length, LengthOrZero, Order, Saw, Stock }
+import ./grouping { is_grouping }
+import ./plan
 import ./planning { Choice }
 import ./report
+import ./restock
 import ./sheets
 
 // Plans how to cut the orders from the rack, and prints the saw list and the updated rack.
@@ -42,7 +45,43 @@ fn warn_if_rejected(choice: Choice) {
   io.print_error("cutbars: {planner}'s plan for {choice.plan.group.material} was rejected: {why}")
 }
 
+// The choices were planned from just what the two sheets held, with the saw in the options.
+spec fn is_planned_for(
+  choices: [Choice],
+  orders: [Order],
+  rack: [Stock],
+  options: Options,
+) -> Bool {
+  is_grouping(choices.map(choice => choice.plan.group), orders, rack) and every choice in choices {
+    choice.plan.saw.kerf == options.kerf and choice.plan.saw.keep == options.keep
+  }
+}
+
+spec fn is_all_cut(choices: [Choice]) -> Bool {
+  every choice in choices {
+    every at, order in choice.plan.group.orders {
+      plan.pieces_cut(choice.plan.layouts, at) == order.quantity
+    }
+  }
+}
+
 fn run(options: Options) -> Outcome {
+  claim before io.write_stdout(_) { planning.plan_all returned _ }
+
+  // What's printed is the page for this job and nothing else, and the outcome agrees with it.
+  claim if succeeds {
+    any sheets.read_orders(_) returned orders {
+      any sheets.read_rack(_) returned rack {
+        any planning.plan_all(_, _, _) returned choices {
+          is_planned_for(choices, orders, rack, options)
+            and io.printed() == report.page(choices).bytes
+            and restock.is_restocked(restock.whole_rack(choices), rack, choices)
+            and result == if is_all_cut(choices) { :all_cut } else { :some_short }
+        }
+      }
+    }
+  }
+
   orders = read_sheet(options.orders, sheets.read_orders)
   rack = read_sheet(options.rack, sheets.read_rack)
   saw = Saw { kerf: options.kerf, keep: options.keep }
@@ -50,6 +89,7 @@ fn run(options: Options) -> Outcome {
     fail Failure { outcome: :no_saw_list, message: "{e}" }
   }
 
+  proof restock.grouping_splits_the_rack(choices, orders, rack)
   for choice in choices { warn_if_rejected(choice) }
 
   io.write_stdout(report.page(choices)) catch e {

@@ -89,6 +89,25 @@ test "nothing is printed if the old module loses an order" with scenarios {
   })
 }
 
+test "nothing is printed if the old module gives no grouping" with scenarios {
+  OldModule.group_by_material.answer_next(:malformed)
+  with_sheets("oak,500,2,\n", "", () => {
+    expect run_command("orders rack")
+      == CommandResult { exit_code: 3, stderr: "cutbars: the old module didn't group the orders\n" }
+  })
+}
+
+test "if the old module gives no plan, that's reported and the search's is printed" with scenarios {
+  OldModule.longest_first.answer_next(:malformed)
+  with_sheets("oak,500,1,\n", "oak,bar,600,1\n", () => {
+    ran = run_command("orders rack")
+    expect ran.exit_code == 0
+    expect ran.stdout.contains("by the search: cost 600 from 1 bar (the old module: rejected)\n")
+    expect ran.stderr
+      == "cutbars: the old module's plan for oak was rejected: it gave no usable answer\n"
+  })
+}
+
 test "the blade's width and the length to keep are options" with scenarios {
   with_sheets("oak,450,2,\n", "oak,bar,1000,1\n", () => {
     expect run_command("orders rack --kerf 0.5 --keep 99").stdout.contains("blade 1, save 99\n")
