@@ -1,7 +1,7 @@
 #!/usr/bin/env python3
 """Runs the built program on random jobs, and holds the page that it prints to the rules in NOTES.md.
 
-It reads only what a person at the saw would, so it covers the printing, which no claim does.
+It reads only what a person at the saw would, so it covers the wording of the page, which no claim does.
 """
 
 import csv
@@ -21,6 +21,14 @@ import cutlist
 
 Order = namedtuple("Order", "material length quantity label")
 Bar = namedtuple("Bar", "material kind length bars pieces blade fate remainder")
+Cost = namedtuple("Cost", "short spent bars")  # These compare as README.md says that plans do.
+Heading = namedtuple("Heading", "planner cost rival rival_cost")
+
+OLD, SEARCH = "the old module", "the search"
+COST = r"cost (\S+) from (\d+) (bars?)(?:, (\S+) short)?"
+
+# Counts the cases that a check needs in order to mean anything, so that the jobs can't drift away from them.
+seen = Counter()
 
 
 class Row(namedtuple("Row", "material kind length count")):
@@ -35,21 +43,33 @@ def run(orders, rack, kerf, keep):
     return subprocess.run(command, capture_output=True, text=True)
 
 
+def read_cost(spent, bars, noun, short):
+    assert (noun == "bar") == (bars == "1") and short != "0"
+    return Cost(Decimal(short or 0), Decimal(spent), int(bars))
+
+
 def read_page(page):
-    """Returns the bars, the short pieces and the updated rack. A piece is (material, length, label)."""
+    """Returns each material's heading, the bars, the short pieces and the updated rack.
+
+    A piece is (material, length, label).
+    """
     page, sheet = page.split("\nUPDATED RACK\n")
     saw_list, _, shortages = page.partition("\nSHORT\n")
 
-    bars = []
+    headings, bars = {}, []
     for line in saw_list.splitlines()[1:]:
-        if found := re.fullmatch(r"  Take (\d+) (bar|offcut)s? of (\S+), and cut( each)? into:", line):
+        if found := re.fullmatch(rf"  Planned by (.+?): {COST} \((.+?): {COST}\)", line):
+            assert material not in headings, line
+            parts = found.groups()
+            headings[material] = Heading(parts[0], read_cost(*parts[1:5]), parts[5], read_cost(*parts[6:]))
+        elif found := re.fullmatch(r"  Take (\d+) (bar|offcut)s? of (\S+), and cut( each)? into:", line):
             count, kind, length, pieces = int(found[1]), found[2], Decimal(found[3]), Counter()
         elif found := re.fullmatch(r"    (\d+) x (\S+)  (.+)", line):
             pieces[material, Decimal(found[2]), found[3]] += int(found[1])
         elif found := re.fullmatch(r"    blade (\S+), (save|scrap|nothing) (\S+)", line):
             remainder = 0 if found[2] == "nothing" else Decimal(found[3])
             bars.append(Bar(material, kind, length, count, pieces, Decimal(found[1]), found[2], remainder))
-        elif line and not line.startswith("  Planned by "):
+        elif line:
             assert not line.startswith(" "), line
             material = line
 
@@ -59,7 +79,7 @@ def read_page(page):
         short[found[1], Decimal(found[3]), found[4]] += int(found[2])
 
     rows = list(csv.reader(sheet.splitlines()))[1:]
-    return bars, short, [Row(name, kind, Decimal(length), int(count)) for name, kind, length, count in rows]
+    return headings, bars, short, [Row(name, kind, Decimal(length), int(count)) for name, kind, length, count in rows]
 
 
 def tally(rack):
@@ -73,21 +93,43 @@ def worth(kind, length):
     return length / 2 if kind == "offcut" else length
 
 
-def old_cost(orders, rack, kerf, keep):
-    """Returns the length that the old module leaves short, and the worth that it takes from the rack."""
-    short, spent = sum(order.length * order.quantity for order in orders), 0
+def old_plan(orders, rack, kerf, keep):
+    """Returns the old module's cost, and its saw list as (kind, length, bars, pieces) for each pattern."""
+    short, spent, saw_list = sum(order.length * order.quantity for order in orders), 0, []
     for stock, bars, cuts in cutlist.longest_first(orders, rack, kerf):
         row = rack[stock]
         short -= bars * sum(orders[at].length * count for at, count in cuts)
         remainder = row.length - sum((orders[at].length + kerf) * count for at, count in cuts)
         spent += bars * (worth(row.kind, row.length) - (remainder / 2 if remainder >= keep else 0))
-    return short, spent
+        saw_list.append((row.kind, row.length, bars, Counter({piece_of(orders[at]): n for at, n in cuts})))
+    return Cost(short, spent, sum(bars for _, _, bars, _ in saw_list)), saw_list
+
+
+def piece_of(order):
+    return order.material, order.length, order.label
+
+
+def audit_choice(heading, bars, cost, old_cost, old_saw_list):
+    """Takes one material's heading and bars, and the cost that the rest of the page shows."""
+    assert cost <= old_cost
+    if not bars:
+        assert heading is None and not old_saw_list
+        return
+
+    assert heading.cost == cost, (heading, cost)
+    if cost < old_cost:
+        assert heading == (SEARCH, cost, OLD, old_cost), (heading, old_cost)
+        seen["the search wins"] += 1
+    else:
+        assert (heading.planner, heading.rival) == (OLD, SEARCH) and heading.rival_cost >= cost, heading
+        assert [(bar.kind, bar.length, bar.bars, bar.pieces) for bar in bars] == old_saw_list
+        seen["a tie" if heading.rival_cost == cost else "the old module wins"] += 1
 
 
 def audit(orders, rack, kerf, keep):
     ran = run(orders, rack, kerf, keep)
     assert ran.stderr == "", ran.stderr
-    bars, short, updated = read_page(ran.stdout)
+    headings, bars, short, updated = read_page(ran.stdout)
     assert ran.returncode == (1 if short else 0)
 
     made, taken, saved, ordered = Counter(), Counter(), Counter(), Counter()
@@ -104,7 +146,7 @@ def audit(orders, rack, kerf, keep):
             saved[bar.material, "offcut", bar.remainder] += bar.bars
 
     for order in orders:
-        ordered[order.material, order.length, order.label] += order.quantity
+        ordered[piece_of(order)] += order.quantity
     assert made + short == ordered
     assert taken <= tally(rack)
     assert tally(updated) == tally(rack) - taken + saved
@@ -118,7 +160,9 @@ def audit(orders, rack, kerf, keep):
         missing = sum(length * count for (name, length, _), count in short.items() if name == material)
         before = sum(worth(row.kind, row.length) * row.count for row in its_rack)
         after = sum(worth(row.kind, row.length) * row.count for row in updated if row.material == material)
-        assert (missing, before - after) <= old_cost(its_orders, its_rack, kerf, keep), material
+        its_bars = [bar for bar in bars if bar.material == material]
+        cost = Cost(missing, before - after, sum(bar.bars for bar in its_bars))
+        audit_choice(headings.get(material), its_bars, cost, *old_plan(its_orders, its_rack, kerf, keep))
 
 
 def random_job(rng, materials, order_rows, offcut_rows, most_pieces, most_bars):
@@ -146,3 +190,6 @@ audit(*random_job(rng, 2, 200, 50, 10**9, 10**9))
 audit(*random_job(rng, 100, 2000, 1000, 10, 100))
 audit(*random_job(rng, 1, 5000, 1000, 10, 10**6))
 audit(*random_job(rng, 1, 5000, 1000, 10, 1000))
+
+for case in ["the search wins", "the old module wins", "a tie"]:
+    assert seen[case], f"no job had this case: {case}"
