@@ -83,7 +83,8 @@ pub spec fn is_no_worse_than_search(choice: Choice) -> Bool {
   }
 }
 
-pub fn plan_all(orders: [Order], rack: [Stock], saw: Saw) -> List<Choice> {
+// It uses no clock and no fresh random numbers, so the same job always gets the same plans.
+pub fn plan_all(orders: [Order], rack: [Stock], saw: Saw) -> List<Choice> uses OldModule {
   claim if succeeds {
     is_grouping(result.map(choice => choice.plan.group), orders, rack)
   }

@@ -1,5 +1,5 @@
 import glue
-import ./samples { SmallJob, bars, oak, offcuts, order, pattern, usual_saw }
+import ./samples { SmallJob, Tens, bars, oak, offcuts, order, pattern, usual_saw }
 
 test "the old module cuts the longest piece first, from an offcut if it can" {
   group = oak([order(300.5, 2), order(800, 1)], [bars(1000, 5), offcuts(850, 1)])
@@ -22,6 +22,25 @@ test "it passes with lengths and counts of any size" (
     rack.map(it => Stock { ..it, material: "oak" }),
   )
   expect old_attempt(group, saw) is :passed(_)
+}
+
+// Only the cheaper plan reaches the page, so this looks at both. Three lengths make orders compete.
+test "both planners serve orders of one length from the top down" (job: SmallJob) {
+  group = SmallJob {
+    ..job,
+    orders: job.orders.map(((tens, count)) => (Tens(tens % 3 * 7 + 3), count)),
+  }.group()
+
+  for attempt in [old_attempt(group, job.saw()), search_attempt(group, job.saw())] {
+    :passed(plan) = attempt else panic("the plan was rejected")
+    for at, later in group.orders {
+      for earlier in 0..at {
+        if group.orders[earlier].length == later.length and plan.short[earlier] > 0 {
+          expect plan.short[at] == later.quantity
+        }
+      }
+    }
+  }
 }
 
 test "an old plan that uses an offcut twice is refused, and the search's is used" {

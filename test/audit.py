@@ -126,8 +126,23 @@ def audit_choice(heading, bars, cost, old_cost, old_saw_list):
         seen["a tie" if heading.rival_cost == cost else "the old module wins"] += 1
 
 
+def audit_turns(orders, made, short, headings):
+    """Once an order is short, no later one of its material and length gets a piece."""
+    first_short = {}
+    for order in orders:
+        alike = order.material, order.length
+        if alike in first_short:
+            earlier = first_short[alike]
+            assert not made[piece_of(order)], (earlier, order)
+            if order.quantity and made[piece_of(earlier)]:
+                seen[f"an order waits its turn under {headings[order.material].planner}"] += 1
+        elif short[piece_of(order)]:
+            first_short[alike] = order
+
+
 def audit(orders, rack, kerf, keep):
-    ran = run(orders, rack, kerf, keep)
+    ran, again = run(orders, rack, kerf, keep), run(orders, rack, kerf, keep)
+    assert (again.returncode, again.stdout, again.stderr) == (ran.returncode, ran.stdout, ran.stderr)
     assert ran.stderr == "", ran.stderr
     headings, bars, short, updated = read_page(ran.stdout)
     assert ran.returncode == (1 if short else 0)
@@ -148,6 +163,7 @@ def audit(orders, rack, kerf, keep):
     for order in orders:
         ordered[piece_of(order)] += order.quantity
     assert made + short == ordered
+    audit_turns(orders, made, short, headings)
     assert taken <= tally(rack)
     assert tally(updated) == tally(rack) - taken + saved
 
@@ -181,6 +197,17 @@ def random_job(rng, materials, order_rows, offcut_rows, most_pieces, most_bars):
     return orders, rack, rng.choice([0, 3, Decimal("3.25")]), rng.choice([1, 300, 1000])
 
 
+def crowded_job(rng):
+    """Many orders share a few lengths, and there isn't enough stock for them all."""
+    names, lengths = ["oak", "Oak"], [Decimal(rng.randint(2, 18) * 50) for _ in range(3)]
+    orders = [Order(rng.choice(names), rng.choice(lengths), rng.randint(0, 5), f"part {at}") for at in range(14)]
+    rack = [
+        Row(rng.choice(names), rng.choice(["bar", "offcut"]), Decimal(rng.randint(1, 4) * 500), rng.randint(0, 3))
+        for _ in range(6)
+    ]
+    return orders, rack, rng.choice([0, 3, 50]), rng.choice([50, 300])
+
+
 rng = random.Random(1)
 for _ in range(60):
     audit(*random_job(rng, 3, rng.randint(0, 20), rng.randint(0, 12), 6, 8))
@@ -191,5 +218,9 @@ audit(*random_job(rng, 100, 2000, 1000, 10, 100))
 audit(*random_job(rng, 1, 5000, 1000, 10, 10**6))
 audit(*random_job(rng, 1, 5000, 1000, 10, 1000))
 
-for case in ["the search wins", "the old module wins", "a tie"]:
+for _ in range(40):
+    audit(*crowded_job(rng))
+
+turns = [f"an order waits its turn under {planner}" for planner in (OLD, SEARCH)]
+for case in ["the search wins", "the old module wins", "a tie", *turns]:
     assert seen[case], f"no job had this case: {case}"
