@@ -15,7 +15,8 @@ pub type LengthOrZero = Millimetres where 0 <= it <= 1_000_000, "must be from 0 
 pub type Material = Text where is_name(it), "can't be blank or hold control characters"
 
 fn is_name(text: Str) -> Bool {
-  not text.is_empty() and text.char_list().all(c => not c.is_unsafe_to_print())
+  chars = text.char_list()
+  chars.any(c => not c.is_space()) and chars.all(c => not c.is_unsafe_to_print())
 }
 
 pub type Kind = bar | offcut

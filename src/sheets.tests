@@ -35,9 +35,12 @@ test "a count has to be a whole number that isn't negative" {
   }
 }
 
-expect read_orders("material,length,quantity\n ,720,4\n") fails csv.RecordError {
-  column: "material",
-  ..,
+test "a name that's only spaces, of any kind, is refused" {
+  name = each(" ", "\" \"", "\u{a0}", "\u{3000} \u{a0}")
+  expect read_orders("material,length,quantity\n{name},720,4\n") fails csv.RecordError {
+    column: "material",
+    ..,
+  }
 }
 
 expect read_rack("material,kind,length,count\noak,plank,3000,1\n") fails csv.RecordError {
