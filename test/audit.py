@@ -29,18 +29,27 @@ COST = r"cost (\S+) from (\d+) (bars?)(?:, (\S+) short)?"
 
 # Counts the cases that a check needs in order to mean anything, so that the jobs can't drift away from them.
 seen = Counter()
+mess = random.Random(2)
 
 
 class Row(namedtuple("Row", "material kind length count")):
     is_offcut = property(lambda self: self.kind == "offcut")
 
 
-def run(orders, rack, kerf, keep):
+def write_sheets(orders, rack):
+    """Writes the two files as people do: columns in any order, one that isn't ours, and stray spaces."""
     for name, kind, rows in [("orders.csv", Order, orders), ("rack.csv", Row, rack)]:
-        with open(name, "w", newline="") as file:
-            csv.writer(file).writerows([kind._fields, *rows])
+        columns = mess.sample([*kind._fields, "note"], len(kind._fields) + 1)
+        with open(name, "w", newline="", encoding="utf-8") as file:
+            sheet = csv.writer(file, lineterminator=mess.choice(["\n", "\r\n"]))
+            sheet.writerow(columns)
+            for row in rows:
+                sheet.writerow(mess.choice(["{}", " {} "]).format(getattr(row, it, 7)) for it in columns)
+
+
+def run(kerf, keep, stdout=subprocess.PIPE):
     command = [os.environ["PROGRAM"], "orders.csv", "rack.csv", "--kerf", str(kerf), "--keep", str(keep)]
-    return subprocess.run(command, capture_output=True, text=True)
+    return subprocess.run(command, stdout=stdout, stderr=subprocess.PIPE, encoding="utf-8")
 
 
 def read_cost(spent, bars, noun, short):
@@ -53,8 +62,10 @@ def read_page(page):
 
     A piece is (material, length, label).
     """
-    page, sheet = page.split("\nUPDATED RACK\n")
-    saw_list, _, shortages = page.partition("\nSHORT\n")
+    # A material may be named like one of these two titles, but then "Planned by" comes next.
+    page, sheet = page.rsplit("\nUPDATED RACK\n", 1)
+    saw_list, *rest = re.split(r"\nSHORT\n(?!  Planned by )", page)
+    [shortages] = rest or [""]
 
     headings, bars = {}, []
     for line in saw_list.splitlines()[1:]:
@@ -62,10 +73,11 @@ def read_page(page):
             assert material not in headings, line
             parts = found.groups()
             headings[material] = Heading(parts[0], read_cost(*parts[1:5]), parts[5], read_cost(*parts[6:]))
-        elif found := re.fullmatch(r"  Take (\d+) (bar|offcut)s? of (\S+), and cut( each)? into:", line):
-            count, kind, length, pieces = int(found[1]), found[2], Decimal(found[3]), Counter()
-        elif found := re.fullmatch(r"    (\d+) x (\S+)  (.+)", line):
-            pieces[material, Decimal(found[2]), found[3]] += int(found[1])
+        elif found := re.fullmatch(r"  Take (\d+) (bar|offcut)(s?) of (\S+), and cut( each)? into:", line):
+            count, kind, length, pieces = int(found[1]), found[2], Decimal(found[4]), Counter()
+            assert bool(found[3]) == bool(found[5]) == (count > 1), line
+        elif found := re.fullmatch(r"    ([1-9]\d*) x (\S+)(?:  (.+))?", line):
+            pieces[material, Decimal(found[2]), found[3] or ""] += int(found[1])
         elif found := re.fullmatch(r"    blade (\S+), (save|scrap|nothing) (\S+)", line):
             remainder = 0 if found[2] == "nothing" else Decimal(found[3])
             bars.append(Bar(material, kind, length, count, pieces, Decimal(found[1]), found[2], remainder))
@@ -75,8 +87,8 @@ def read_page(page):
 
     short = Counter()
     for line in shortages.splitlines():
-        found = re.fullmatch(r"  (.+): (\d+) x (\S+)  (.+)", line)
-        short[found[1], Decimal(found[3]), found[4]] += int(found[2])
+        found = re.fullmatch(r"  (.+): ([1-9]\d*) x (\S+)(?:  (.+))?", line)
+        short[found[1], Decimal(found[3]), found[4] or ""] += int(found[2])
 
     rows = list(csv.reader(sheet.splitlines()))[1:]
     return headings, bars, short, [Row(name, kind, Decimal(length), int(count)) for name, kind, length, count in rows]
@@ -141,7 +153,8 @@ def audit_turns(orders, made, short, headings):
 
 
 def audit(orders, rack, kerf, keep):
-    ran, again = run(orders, rack, kerf, keep), run(orders, rack, kerf, keep)
+    write_sheets(orders, rack)
+    ran, again = run(kerf, keep), run(kerf, keep)
     assert (again.returncode, again.stdout, again.stderr) == (ran.returncode, ran.stdout, ran.stderr)
     assert ran.stderr == "", ran.stderr
     headings, bars, short, updated = read_page(ran.stdout)
@@ -166,6 +179,11 @@ def audit(orders, rack, kerf, keep):
     audit_turns(orders, made, short, headings)
     assert taken <= tally(rack)
     assert tally(updated) == tally(rack) - taken + saved
+    assert all(row.count > 0 for row in updated)
+    alike = {}
+    for row in updated:
+        assert all(row.count + count > 10**9 for count in alike.setdefault(row[:3], [])), row
+        alike[row[:3]].append(row.count)
 
     longest_left = Counter()
     for material, length in [(r.material, r.length) for r in updated] + [(b.material, b.remainder) for b in bars]:
@@ -208,6 +226,22 @@ def crowded_job(rng):
     return orders, rack, rng.choice([0, 3, 50]), rng.choice([50, 300])
 
 
+def extreme_job(rng):
+    """Lengths and counts are at the limits or anywhere between, names are awkward, and one order has no label."""
+    names = ['2" x 4", planed', "Fichte 40×40", "SHORT", "UPDATED RACK"]
+
+    def length():
+        return Decimal(rng.choice([1, 10**8, int(10 ** rng.uniform(0, 8)), int(10 ** rng.uniform(0, 8))])) / 100
+
+    def count():
+        return rng.choice([0, 1, 2, 10**9, int(10 ** rng.uniform(0, 9))])
+
+    labels = ["", *(f'"Tür", no. {at}' for at in range(9))]
+    orders = [Order(rng.choice(names), length(), count(), label) for label in labels]
+    rack = [Row(rng.choice(names), rng.choice(["bar", "offcut"]), length(), count()) for _ in range(10)]
+    return orders, rack, rng.choice([0, 3, length()]), length()
+
+
 rng = random.Random(1)
 for _ in range(60):
     audit(*random_job(rng, 3, rng.randint(0, 20), rng.randint(0, 12), 6, 8))
@@ -220,6 +254,13 @@ audit(*random_job(rng, 1, 5000, 1000, 10, 1000))
 
 for _ in range(40):
     audit(*crowded_job(rng))
+    audit(*extreme_job(rng))
+
+# A page that's lost mustn't pass for a finished job.
+if os.path.exists("/dev/full"):
+    with open("/dev/full", "w") as full:
+        lost = run(3, 300, full)
+    assert lost.returncode == 3 and lost.stderr.startswith("cutbars: the saw list is incomplete: "), lost
 
 turns = [f"an order waits its turn under {planner}" for planner in (OLD, SEARCH)]
 for case in ["the search wins", "the old module wins", "a tie", *turns]:
