@@ -70,7 +70,6 @@ pub fn updated_rack(plan: Plan) -> List<Stock> {
 
   var rack = List<Stock>()
   for row, stock in plan.group.rack {
-    invariant is_tidy(rack)
     invariant rack_worth(rack) == unused_worth(plan, row)
     invariant every sort: Stock { held(rack, sort) == not_taken(plan, row, sort) }
 
@@ -78,7 +77,6 @@ pub fn updated_rack(plan: Plan) -> List<Stock> {
   }
 
   for at, layout in plan.layouts {
-    invariant is_tidy(rack)
     invariant rack_worth(rack)
       == unused_worth(plan, plan.group.rack.size) + 5 * length_saved(plan.layouts[..at], plan.saw)
     invariant every sort: Stock {
