@@ -21,8 +21,8 @@
 ## Other rules
 - The blade takes its width after every piece. The last piece on a bar may end closer to the end
   than that, and then the blade takes only what's left.
-- Materials match only if they're spelled alike, apart from spaces around them, so "Oak" isn't "oak".
-  A name can't be blank or hold control characters.
+- Materials match only if they're spelled alike, apart from plain spaces and tabs around them, so
+  "Oak" isn't "oak". A name can't hold control characters, or be only spaces of any kind.
 - A length is at most 1,000,000 and a count at most 1,000,000,000, so that the arithmetic is exact.
   A count may be 0. Columns with other names are ignored.
 - On a tie, the old module's plan is printed. The same files and options always give the same page.
