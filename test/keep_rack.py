@@ -10,7 +10,7 @@ from pathlib import Path
 
 readme = (Path(__file__).resolve().parent.parent / "README.md").read_text(encoding="utf-8")
 [recipe] = [block for block in re.findall(r"(?:^    .*\n)+", readme, re.MULTILINE) if "awk" in block]
-recipe = re.sub(r"(?:demo|tmp)/(\w+\.csv)", r"\1", recipe).replace("tmp/main", '"$PROGRAM"')
+recipe = recipe.replace("tmp/main", '"$PROGRAM"')
 
 PROGRAM = os.environ["PROGRAM"]
 ORDERS, RACK = "material,length,quantity\n", "material,kind,length,count\n"
@@ -72,7 +72,7 @@ def test_after_any_job_the_rack_is_the_updated_one_or_else_untouched():
         if case in ("all cut", "some short"):
             assert alone.returncode == (case == "some short"), (case, alone)
             assert rack_file.read_text() == alone.stdout.rsplit("\nUPDATED RACK\n", 1)[1], case
-            assert alone.stdout in [ran.stdout, *(file.read_text() for file in Path().iterdir())], "no saw list"
+            assert Path("page.txt").read_text() == alone.stdout, case
         else:
             assert rack_file.read_text() == before, case
         assert (ran.returncode == 0) == (case in ("all cut", "some short")), (case, ran)
