@@ -1,0 +1,48 @@
+#!/usr/bin/env python3
+"""Makes the old module really fail, in a copy of the built program. A fake's answers can't show that."""
+
+import os
+import shutil
+import subprocess
+from pathlib import Path
+
+built = Path(os.environ["PROGRAM"])
+program = shutil.copy(built, "./main")
+shutil.copytree(f"{built}.foreign", "main.foreign", symlinks=True)
+[module] = Path("main.foreign").glob("*/project/cutlist.py")
+shutil.rmtree(module.parent / "__pycache__", ignore_errors=True)
+source = module.read_text()
+
+Path("orders.csv").write_text("material,length,quantity\nash,400,2\nelm,400,2\noak,400,2\n")
+Path("rack.csv").write_text("material,kind,length,count\nash,bar,900,1\nelm,bar,900,2\noak,bar,900,3\n")
+
+KILLED = "os.kill(os.getpid(), 9)"
+OUT_OF_MEMORY = "raise MemoryError"
+
+
+def run_with_fault(function, fault, materials):
+    """The old module's function runs the line `fault` if its first order is for one of the materials."""
+    module.write_text(f"""{source}
+import os
+sound = {function}
+def {function}(orders, *rest):
+    if orders[0].material in {materials!r}:
+        {fault}
+    return sound(orders, *rest)
+""")
+    return subprocess.run([program, "orders.csv", "rack.csv"], capture_output=True, encoding="utf-8")
+
+
+def test_the_searchs_plan_is_printed_if_python_is_killed():
+    ran = run_with_fault("longest_first", KILLED, ["elm"])
+    assert ran.returncode == 0, ran
+    assert "elm\n  Planned by the search: cost 900 from 1 bar (the old module: rejected)\n" in ran.stdout, ran
+
+
+def test_the_exit_code_is_3_if_the_grouping_runs_out_of_memory():
+    ran = run_with_fault("group_by_material", OUT_OF_MEMORY, ["ash"])
+    assert (ran.returncode, ran.stdout) == (3, ""), ran
+
+
+test_the_searchs_plan_is_printed_if_python_is_killed()
+test_the_exit_code_is_3_if_the_grouping_runs_out_of_memory()
