@@ -18,6 +18,17 @@ Path("rack.csv").write_text("material,kind,length,count\nash,bar,900,1\nelm,bar,
 
 KILLED = "os.kill(os.getpid(), 9)"
 OUT_OF_MEMORY = "raise MemoryError"
+FAULTS = [
+    KILLED,
+    OUT_OF_MEMORY,
+    "os._exit(0)",
+    "raise SystemExit(0)",
+    "raise KeyboardInterrupt",
+    "raise ValueError('oops')",
+    "return None",
+    "return [(-1, 0, [(0, 1)])]",
+    "print('SAW LIST'); return {}",
+]
 
 
 def run_with_fault(function, fault, materials):
@@ -44,5 +55,37 @@ def test_the_exit_code_is_3_if_the_grouping_runs_out_of_memory():
     assert (ran.returncode, ran.stdout) == (3, ""), ran
 
 
+def own_messages(ran):
+    """The runtime also logs what became of Python, in its own words."""
+    return [line for line in ran.stderr.splitlines() if line.startswith("cutbars: ")]
+
+
+def test_a_fault_in_planning_changes_only_that_materials_heading_and_is_reported():
+    sound = run_with_fault("longest_first", KILLED, [])
+    assert (sound.returncode, sound.stderr) == (0, ""), sound
+    for fault in FAULTS:
+        for materials in [["ash"], ["oak"], ["ash", "elm", "oak"]]:
+            page = sound.stdout
+            for name in materials:
+                tie = f"{name}\n  Planned by the old module: cost 900 from 1 bar (the search: cost 900 from 1 bar)"
+                assert tie in page
+                page = page.replace(tie, f"{name}\n  Planned by the search: cost 900 from 1 bar (the old module: rejected)")
+
+            ran = run_with_fault("longest_first", fault, materials)
+            assert (ran.returncode, ran.stdout) == (0, page), (fault, ran)
+            warnings = [line.split(" was rejected: ")[0] for line in own_messages(ran)]
+            assert warnings == [f"cutbars: the old module's plan for {name}" for name in materials], (fault, ran)
+
+
+def test_a_fault_in_grouping_prints_nothing_and_is_reported():
+    for fault in FAULTS:
+        ran = run_with_fault("group_by_material", fault, ["ash"])
+        assert (ran.returncode, ran.stdout) == (3, ""), (fault, ran)
+        [message] = own_messages(ran)
+        assert message.startswith("cutbars: the old module "), (fault, ran)
+
+
+test_a_fault_in_planning_changes_only_that_materials_heading_and_is_reported()
+test_a_fault_in_grouping_prints_nothing_and_is_reported()
 test_the_searchs_plan_is_printed_if_python_is_killed()
 test_the_exit_code_is_3_if_the_grouping_runs_out_of_memory()
