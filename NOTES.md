@@ -26,8 +26,8 @@
 - A length is at most 1,000,000 and a count at most 1,000,000,000, so that the arithmetic is exact.
   A count may be 0. Columns with other names are ignored.
 - On a tie, the old module's plan is printed. The same files and options always give the same page.
-- If one plan fails its check, that's reported on standard error and the other is printed. If both
-  do, or the grouping does, nothing is printed.
+- If one plan fails its check, or Python stops without giving one, that's reported on standard error
+  and the other is printed. If neither can be used, or the grouping can't, nothing is printed.
 - When stock runs out, no order has priority: the aim is to cut the most length. Orders of the same
   length and material are served from the top of the file down.
 - The updated rack joins rows that are alike, while their count stays within the limit, and leaves

@@ -55,6 +55,11 @@ def test_the_exit_code_is_3_if_the_grouping_runs_out_of_memory():
     assert (ran.returncode, ran.stdout) == (3, ""), ran
 
 
+def test_the_warning_has_pythons_own_error():
+    ran = run_with_fault("longest_first", "raise ValueError('oops')", ["elm"])
+    assert ran.stderr.endswith("elm was rejected: it stopped with an error: ValueError: oops\n"), ran
+
+
 def own_messages(ran):
     """The runtime also logs what became of Python, in its own words."""
     return [line for line in ran.stderr.splitlines() if line.startswith("cutbars: ")]
@@ -69,7 +74,8 @@ def test_a_fault_in_planning_changes_only_that_materials_heading_and_is_reported
             for name in materials:
                 tie = f"{name}\n  Planned by the old module: cost 900 from 1 bar (the search: cost 900 from 1 bar)"
                 assert tie in page
-                page = page.replace(tie, f"{name}\n  Planned by the search: cost 900 from 1 bar (the old module: rejected)")
+                alone = f"{name}\n  Planned by the search: cost 900 from 1 bar (the old module: rejected)"
+                page = page.replace(tie, alone)
 
             ran = run_with_fault("longest_first", fault, materials)
             assert (ran.returncode, ran.stdout) == (0, page), (fault, ran)
@@ -87,5 +93,6 @@ def test_a_fault_in_grouping_prints_nothing_and_is_reported():
 
 test_a_fault_in_planning_changes_only_that_materials_heading_and_is_reported()
 test_a_fault_in_grouping_prints_nothing_and_is_reported()
+test_the_warning_has_pythons_own_error()
 test_the_searchs_plan_is_printed_if_python_is_killed()
 test_the_exit_code_is_3_if_the_grouping_runs_out_of_memory()

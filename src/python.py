@@ -1,4 +1,4 @@
-"""Answers old_module.stet's port with the old module, legacy/cutlist.py."""
+"""Answers python.stet's port with the old module, legacy/cutlist.py."""
 
 from types import SimpleNamespace
 
