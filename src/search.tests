@@ -23,6 +23,19 @@ test "a remainder isn't saved while a piece that fits it is short" {
   expect plan.short == [0, 0] and plan.layouts[0].remainder == 284
 }
 
+test "remainders aren't saved at the price of a piece that fuller bars would have held" {
+  orders = [
+    order(3100, 1),
+    order(2650, 1),
+    order(1900, 1),
+    order(1800, 1),
+    order(1500, 1),
+    order(1250, 1),
+  ]
+  rack = [offcuts(3600, 1), offcuts(4000, 1), offcuts(5000, 1)]
+  expect best_plan(oak(orders, rack), usual_saw).short == [0, 0, 0, 0, 0, 0]
+}
+
 test "a scarce rack is used for as much of the order as it can hold" {
   plan = best_plan(oak([order(600, 1), order(498, 2)], [offcuts(1000, 1)]), usual_saw)
   expect plan.short == [1, 0]
