@@ -130,3 +130,39 @@ test "on small jobs it costs within 0.1% of the best plans, in all" {
 
   expect found * 1000 <= least * 1001
 }
+
+// Tries every way to give each piece to a bar or leave it short, with the usual blade, and lowers
+// `least` to the least length short. `rooms` has what's left of each bar.
+fn find_least_short(pieces: [Int], edit rooms: [Int], short: Int, edit least: Int) {
+  if short >= least { return }
+  piece = pieces.first() else {
+    least = short
+    return
+  }
+
+  for at in 0..rooms.size {
+    if piece > rooms[at] { continue }
+    rooms[at] -= piece + 300
+    find_least_short(pieces[1..], edit rooms, short, edit least)
+    rooms[at] += piece + 300
+  }
+
+  find_least_short(pieces[1..], edit rooms, short + piece, edit least)
+}
+
+test "on small jobs with a scarce rack it cuts all that can be cut, whatever is worth saving" {
+  saw = Saw { ..usual_saw, keep: each(50, 300, 1_000_000) }
+  var rng = random.new(5)
+  for _ in 0..500 {
+    var orders = List<Order>(), rack = List<Stock>()
+    for _ in 0..10 { orders.push(order(Millimetres(rng.between(600, 3200)), 1)) }
+    for _ in 0..2 {
+      rack.push(bars(Millimetres(rng.between(4000, 6000)), 1))
+      rack.push(offcuts(Millimetres(rng.between(3000, 5000)), 1))
+    }
+
+    var rooms = rack.map(it => it.length.units), least = Int.max_value()
+    find_least_short(orders.map(it => it.length.units), edit rooms, 0, edit least)
+    expect Cost.of(best_plan(oak(orders, rack), saw)).short == least
+  }
+}
