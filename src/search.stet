@@ -29,17 +29,27 @@ pub fn best_plan(group: Group, saw: Saw) -> Plan {
   best
 }
 
-// Remainders are only worth favoring while there's stock enough for every piece that could be cut.
+// No remainder is worth a piece. So if favoring them leaves any piece short, the round is also
+// tried with the bars packed full.
 fn run_round(group: Group, saw: Saw, prices: Prices, edit steps: Int) -> Plan {
   claim if succeeds { result.group == group and result.saw == saw }
 
-  thrifty = round.propose(group, saw, prices)
-  steps += thrifty.steps
-  Plan.checked(group, saw, thrifty.patterns) catch Fault.needless_shortage {
-    packed = round.propose(group, saw, Prices { ..prices, favors_saving: false })
-    steps += packed.steps
-    Plan.checked(group, saw, packed.patterns)
+  packing = Prices { ..prices, favors_saving: false }
+  thrifty = checked_round(group, saw, prices, edit steps) catch Fault.needless_shortage {
+    return checked_round(group, saw, packing, edit steps)
   }
+
+  if not thrifty.has_shortage() { return thrifty }
+  packed = checked_round(group, saw, packing, edit steps)
+  if Cost.of(packed) < Cost.of(thrifty) { packed } else { thrifty }
+}
+
+fn checked_round(group: Group, saw: Saw, prices: Prices, edit steps: Int) -> Plan {
+  claim if succeeds { result.group == group and result.saw == saw }
+
+  proposal = round.propose(group, saw, prices)
+  steps += proposal.steps
+  Plan.checked(group, saw, proposal.patterns)
 }
 
 // These numbers were tuned on random jobs, whose costs changed little with any of them.
