@@ -1,4 +1,4 @@
-// What the workshop wants cut, what it has to cut from, and its saw.
+// What the workshop wants cut, what it has to cut from, what it could buy, and its saw.
 import csv
 
 pub type Millimetres = Decimal(2)
@@ -26,6 +26,12 @@ pub data Order { material: Material, length: Length, quantity: Count, label: Tex
 // One row of the rack: `count` full bars or offcuts that are all alike.
 pub data Stock { material: Material, kind: Kind, length: Length, count: Count }
 
+pub type Money = Decimal(2)
+pub type Price = Money where 0 < it <= 1_000_000, "must be above 0 and at most 1000000"
+
+// One row of the price list: a full bar that's on sale, and the price of one.
+pub data Listing { material: Material, length: Length, price: Price }
+
 // `kerf` is the width of the blade's cut, and `keep` the shortest remainder that's worth saving.
 pub data Saw { kerf: LengthOrZero, keep: Length }
 
@@ -33,6 +39,7 @@ pub fn Saw.saves(self, remainder: Millimetres) -> Bool { remainder >= @keep }
 
 pub Order is csv.Csv
 pub Stock is csv.Csv
+pub Listing is csv.Csv
 
 // One material's orders and rows of the rack.
 pub data Group { material: Material, orders: List<Order>, rack: List<Stock> }

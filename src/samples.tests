@@ -1,5 +1,5 @@
 // Short ways to write a job, for the other tests.
-import ./job { Count, Group, Kind, Length, Millimetres, Order, Saw, Stock }
+import ./job { Count, Group, Kind, Length, Listing, Millimetres, Order, Price, Saw, Stock }
 import ./plan { Cut, Pattern, Positive }
 
 pub const usual_saw = Saw { kerf: 3, keep: 300 }
@@ -14,6 +14,10 @@ pub fn bars(length: Length, count: Count) -> Stock {
 
 pub fn offcuts(length: Length, count: Count) -> Stock {
   Stock { material: "oak", kind: :offcut, length, count }
+}
+
+pub fn listing(length: Length, price: Price) -> Listing {
+  Listing { material: "oak", length, price }
 }
 
 pub fn oak(orders: [Order], rack: [Stock]) -> Group { Group { material: "oak", orders, rack } }

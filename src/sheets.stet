@@ -1,6 +1,6 @@
-// The two CSV files: the orders and the rack.
+// The CSV files: the orders, the rack and the price list.
 import csv
-import ./job { Order, Stock }
+import ./job { Listing, Order, Stock }
 
 pub fn read_orders(text: Str) -> List<Order> {
   csv.decode<Order>(text, ',', csv.RecordOptions { allow_missing: ["label"], trim_cells: true })
@@ -8,6 +8,10 @@ pub fn read_orders(text: Str) -> List<Order> {
 
 pub fn read_rack(text: Str) -> List<Stock> {
   csv.decode<Stock>(text, ',', csv.RecordOptions { trim_cells: true })
+}
+
+pub fn read_price_list(text: Str) -> List<Listing> {
+  csv.decode<Listing>(text, ',', csv.RecordOptions { trim_cells: true })
 }
 
 pub fn write_rack(rack: [Stock]) -> Text {

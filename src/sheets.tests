@@ -58,3 +58,22 @@ test "a rack that's written reads back the same" (rack: List<Stock>) {
   named = rack.map(stock => Stock { ..stock, material: "\"{stock.material}, 2\"" })
   expect read_rack(write_rack(named)) == named
 }
+
+test "the price list is read as the rack is" {
+  expect read_price_list(
+    "price,supplier,material,length\r\n 24.5 ,A, oak ,6000.25\r\n1000000,B,ash,1\r\n"
+  )
+    == [
+      Listing { material: "oak", length: 6000.25, price: 24.50 },
+      Listing { material: "ash", length: 1, price: 1_000_000 },
+    ]
+}
+
+test "a price is refused, and not rounded, if it's out of range or can't be held exactly" {
+  price = each("0", "-5", "24.505", "1000000.01", "free", "")
+  expect read_price_list("material,length,price\noak,6000,{price}\n") fails csv.RecordError {
+    column: "price",
+    line: 2,
+    ..,
+  }
+}

@@ -1,0 +1,27 @@
+// What the price list has on sale.
+import ./job { Listing, Material }
+
+// `on_sale` has each of the material's lengths once, at its lowest price, with the longest first.
+pub spec fn is_on_sale(on_sale: [Listing], price_list: [Listing], material: Material) -> Bool {
+  (every bar in on_sale { bar.material == material and price_list.has(bar) })
+    and (every listed in price_list {
+      listed.material != material
+        or any bar in on_sale { bar.length == listed.length and bar.price <= listed.price }
+    })
+    and is_longest_first(on_sale)
+}
+
+pub spec fn is_longest_first(on_sale: [Listing]) -> Bool {
+  every i in 0..on_sale.size {
+    every j in 0..i { on_sale[j].length > on_sale[i].length }
+  }
+}
+
+pub fn bars_on_sale(price_list: [Listing], material: Material) -> List<Listing> {
+  claim is_on_sale(result, price_list, material)
+
+  var on_sale = price_list.filter(listed => listed.material == material)
+  on_sale.sort_by(bar => (-bar.length.units, bar.price.units))
+  on_sale.dedup_by(bar => bar.length)
+  on_sale
+}
