@@ -5,8 +5,9 @@ import ./plan { Layout, Plan }
 // Costs are compared a field at a time, so no saving makes up for cutting less of the order.
 pub data Cost {
   short: i128,  // the length of the pieces that are short, in hundredths of a millimetre
-  stock: i128,  // the worth that the rack loses
-  bars: i128,   // how many bars and offcuts go to the saw
+  to_pay: i128 = 0,  // the price of the bars that are bought, in cents
+  stock: i128,  // the worth of the bars that are cut, less that of the remainders that are saved
+  bars: i128,  // how many bars and offcuts go to the saw
 }
 
 pub Cost is Ordered
@@ -14,12 +15,14 @@ pub Cost is Ordered
 // README.md's "Which plan is cheaper", in terms that share no code with `Cost.of`.
 pub spec fn is_cheaper(a: Plan, b: Plan) -> Bool {
   if length_short(a) != length_short(b) { return length_short(a) < length_short(b) }
+  if amount_due(a) != amount_due(b) { return amount_due(a) < amount_due(b) }
   if worth_lost(a) != worth_lost(b) { return worth_lost(a) < worth_lost(b) }
   bars_sawn(a.layouts) < bars_sawn(b.layouts)
 }
 
 pub spec fn is_cost_of(cost: Cost, plan: Plan) -> Bool {
   cost.short == length_short(plan)
+    and cost.to_pay == amount_due(plan)
     and cost.stock == worth_lost(plan)
     and cost.bars == bars_sawn(plan.layouts)
 }
@@ -28,11 +31,21 @@ pub spec fn length_short(plan: Plan) -> Int {
   range_list(0, plan.short.size).sum(at => plan.short[at] * plan.group.orders[at].length.units)
 }
 
-// The length taken from the rack less the length saved back to it, with offcuts counted at half.
+// This is in cents.
+pub spec fn amount_due(plan: Plan) -> Int {
+  plan.layouts.sum(layout => layout.pattern.bars * price_of_row(plan, layout.pattern.stock))
+}
+
+pub spec fn price_of_row(plan: Plan, row: Int) -> Int {
+  bar = plan.on_sale.get(row - plan.group.rack.size) else return 0
+  bar.price.units
+}
+
+// The length taken or bought less the length saved to the rack, with offcuts counted at half.
 // Lengths are in hundredths of a millimetre and this is in thousandths, so 10 is whole and 5 half.
 pub spec fn worth_lost(plan: Plan) -> Int {
-  10 * length_taken(plan.layouts, plan.group.rack, :bar)
-    + 5 * length_taken(plan.layouts, plan.group.rack, :offcut)
+  10 * length_taken(plan.layouts, plan.supply, :bar)
+    + 5 * length_taken(plan.layouts, plan.supply, :offcut)
     - 5 * length_saved(plan.layouts, plan.saw)
 }
 
@@ -56,15 +69,23 @@ pub spec fn bars_sawn(layouts: [Layout]) -> Int { layouts.sum(layout => layout.p
 
 pub Cost is Shown {
   fn text(self) -> Text {
-    shortage = if @short > 0 { ", {decimal(@short, 2)} short" } else { "" }
-    "cost {decimal(@stock, 3)} from {@bars} {if @bars == 1 { "bar" } else { "bars" }}{shortage}"
+    var text = "cost {decimal(@stock, 3).without_trailing_zeros()} from {@bars} "
+    text.add(if @bars == 1 { "bar" } else { "bars" })
+    if @to_pay > 0 { text.add(", {money(@to_pay)} to pay") }
+    if @short > 0 {
+      text.add(", {decimal(@short, 2).without_trailing_zeros()} short")
+    }
+
+    text
   }
 }
+
+pub fn money(cents: i128) -> Text { decimal(cents, 2) }
 
 // A total can be too large for a Decimal.
 fn decimal(units: i128, places: Int) -> Text {
   scale = 10.pow(places)
-  "{units / scale}.{Int(units % scale).zero_pad(places)}".without_trailing_zeros()
+  "{units / scale}.{Int(units % scale).zero_pad(places)}"
 }
 
 // Worth is counted in thousandths of a millimetre of full bar. NOTES.md says why an offcut has
@@ -85,14 +106,18 @@ pub fn Cost.of(plan: Plan) -> Cost {
   claim is_cost_of(result, plan)
 
   // No plan seems to make stock out of nothing, or to get its bars for free.
-  claim result.stock >= result.bars >= 0 and result.short >= 0
+  claim result.stock >= result.bars >= 0 and result.short >= 0 and result.to_pay >= 0
 
   var cost = Cost { short: 0, stock: 0, bars: 0 }
   for at, order in plan.group.orders { cost.short += i128(plan.short[at]) * order.length.units }
 
   for layout in plan.layouts {
-    stock = plan.group.rack[layout.pattern.stock]
+    stock = plan.supply[layout.pattern.stock]
     cost.stock += i128(layout.pattern.bars) * of_bar(stock, layout.remainder, plan.saw)
+    if plan.bought(layout.pattern) is some(bar) {
+      cost.to_pay += i128(layout.pattern.bars) * bar.price.units
+    }
+
     cost.bars += layout.pattern.bars
   }
 

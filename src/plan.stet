@@ -1,13 +1,14 @@
 // A checked plan. A planner only proposes patterns, and a Plan is the one way from those to a saw
 // list, so no planner has to be trusted.
-import ./job { Count, Group, LengthOrZero, Millimetres, Order, Saw, Stock }
+import ./job { Count, Group, LengthOrZero, Listing, Millimetres, Order, Saw, Stock }
+import ./supplier { is_supply }
 
 pub type Positive = Count where it >= 1
 
 // `count` pieces for the order at position `order` in the group.
 pub data Cut { order: Size, count: Positive }
 
-// `bars` bars from row `stock` of the group's rack, which are all cut alike.
+// `bars` bars from row `stock` of the plan's supply, which are all cut alike.
 pub data Pattern { stock: Size, bars: Positive, cuts: List<Cut> }
 
 // A pattern, with what becomes of the rest of each of its bars.
@@ -22,31 +23,39 @@ pub table Fault     | message: Str {
   overfull_bar      | "a bar is too short for its pieces"
   uncut_bar         | "it takes a bar and cuts nothing from it"
   needless_shortage | "it leaves out a piece that could be cut"
+  needless_purchase | "it buys a bar for pieces that fit one in the rack"
 }
 
-// `short` has a count for each order, and `unused` one for each row of the rack.
+// `supply` has the group's rack and then the bars on sale, so a pattern buys its bars if its row is
+// past the rack's. `short` has a count for each order, and `unused` one for each row of the supply.
 pub type Plan {
   pub readonly group: Group,
   pub readonly saw: Saw,
+  pub readonly on_sale: List<Listing>,
+  pub readonly supply: List<Stock>,
   pub readonly layouts: List<Layout>,
   pub readonly short: List<Count>,
   pub readonly unused: List<Count>,
 }
-  claim @short.size == @group.orders.size and @unused.size == @group.rack.size
+  claim is_supply(@supply, @group.rack, @on_sale)
+  claim @short.size == @group.orders.size and @unused.size == @supply.size
   // For every bar, the pieces, blade losses and remainder add up exactly to its length.
-  claim every layout in @layouts { adds_up(layout, @group.orders, @group.rack, @saw) }
+  claim every layout in @layouts { adds_up(layout, @group.orders, @supply, @saw) }
   // No bar is taken without being cut, so none is just turned into an offcut.
-  claim every layout in @layouts { is_cut_into(layout, @group.rack) }
+  claim every layout in @layouts { is_cut_into(layout, @supply) }
   // Each ordered piece is cut once from the right material, or reported short.
-  claim every layout in @layouts {
-    is_right_material(layout.pattern, @group.orders, @group.rack)
-  }
+  claim every layout in @layouts { is_right_material(layout.pattern, @group.orders, @supply) }
   claim every at, order in @group.orders { pieces_cut(@layouts, at) + @short[at] == order.quantity }
-  // No bar is used that the rack doesn't hold, since a Count can't be negative.
-  claim every at, stock in @group.rack { bars_taken(@layouts, at) + @unused[at] == stock.count }
-  // No piece that's short could be cut from a bar that wasn't used, or from a remainder.
+  // No bar is used that the rack or the supplier doesn't hold, since a Count can't be negative.
+  claim every at, stock in @supply { bars_taken(@layouts, at) + @unused[at] == stock.count }
+  // No piece that's short could be cut from a bar that's unused or on sale, or from a remainder.
   claim every at, order in @group.orders {
-    @short[at] == 0 or is_out_of_stock(order.length, @group.rack, @unused, @layouts)
+    @short[at] == 0 or is_out_of_stock(order.length, @supply, @unused, @layouts)
+  }
+  // No bar is bought whose pieces would all fit one that's left unused in the rack.
+  claim every layout in @layouts {
+    layout.pattern.stock < @group.rack.size
+      or fits_none_unused(layout.pattern.cuts, @group, @unused, @saw)
   }
 
 // The blade takes its whole width after every piece, unless it runs off the end of the bar after
@@ -103,45 +112,60 @@ pub spec fn is_out_of_stock(
     and (every layout in layouts { layout.remainder < length })
 }
 
-pub spec fn is_made_of(plan: Plan, group: Group, saw: Saw, patterns: [Pattern]) -> Bool {
-  plan.group == group and plan.saw == saw and plan.layouts.map(layout => layout.pattern) == patterns
+// Pieces fit a bar if there's room for them and for the blade between them.
+pub spec fn fits_none_unused(cuts: [Cut], group: Group, unused: [Count], saw: Saw) -> Bool {
+  needed = pieces_length(cuts, group.orders) + (cuts.sum(cut => cut.count) - 1) * saw.kerf.units
+  every row, stock in group.rack { unused.get(row) == 0 or stock.length.units < needed }
+}
+
+pub spec fn is_for(plan: Plan, group: Group, saw: Saw, on_sale: [Listing]) -> Bool {
+  plan.group == group and plan.saw == saw and plan.on_sale == on_sale
+}
+
+pub spec fn is_made_of(
+  plan: Plan,
+  group: Group,
+  saw: Saw,
+  patterns: [Pattern],
+  on_sale: [Listing],
+) -> Bool {
+  is_for(plan, group, saw, on_sale) and plan.layouts.map(layout => layout.pattern) == patterns
 }
 
 // Fails with the first thing that's wrong with the patterns.
-pub fn Plan.checked(group: Group, saw: Saw, patterns: [Pattern]) -> Plan {
-  claim if succeeds { result.group == group and result.saw == saw }
+pub fn Plan.checked(group: Group, saw: Saw, patterns: [Pattern], on_sale: [Listing] = []) -> Plan {
+  claim if succeeds { is_for(result, group, saw, on_sale) }
   claim if succeeds { result.layouts.map(layout => layout.pattern) == patterns }
 
   // Patterns that could keep all of Plan's claims are never refused.
   claim every sound: Plan {
-    if is_made_of(sound, group, saw, patterns) { succeeds }
+    if is_made_of(sound, group, saw, patterns, on_sale) { succeeds }
   }
 
+  supply = supplier.supply(group.rack, on_sale)
   var layouts = List<Layout>()
   var short: List<Count> = group.orders.map(order => order.quantity)
-  var unused: List<Count> = group.rack.map(stock => stock.count)
+  var unused: List<Count> = supply.map(stock => stock.count)
   for at, pattern in patterns {
     invariant every sound: Plan {
-      if is_made_of(sound, group, saw, patterns) { layouts == sound.layouts[..at] }
+      if is_made_of(sound, group, saw, patterns, on_sale) { layouts == sound.layouts[..at] }
     }
 
     invariant every i, order in group.orders { pieces_cut(layouts, i) + short[i] == order.quantity }
-    invariant every row, stock in group.rack {
-      bars_taken(layouts, row) + unused[row] == stock.count
-    }
+    invariant every row, stock in supply { bars_taken(layouts, row) + unused[row] == stock.count }
 
     // In a sound plan this pattern fits its bar, and there are bars and orders left for it.
     prove every sound: Plan {
-      if is_made_of(sound, group, saw, patterns) {
+      if is_made_of(sound, group, saw, patterns, on_sale) {
         sound.layouts[at].pattern == pattern
-          and adds_up(sound.layouts[at], group.orders, group.rack, saw)
-          and is_cut_into(sound.layouts[at], group.rack)
-          and is_right_material(pattern, group.orders, group.rack)
+          and adds_up(sound.layouts[at], group.orders, supply, saw)
+          and is_cut_into(sound.layouts[at], supply)
+          and is_right_material(pattern, group.orders, supply)
       }
     }
 
     prove every sound: Plan {
-      if is_made_of(sound, group, saw, patterns) {
+      if is_made_of(sound, group, saw, patterns, on_sale) {
         pattern.bars <= unused[pattern.stock] and every order in 0..short.size {
           pieces_from(pattern.cuts, pattern.bars, order) <= short[order]
         }
@@ -150,7 +174,7 @@ pub fn Plan.checked(group: Group, saw: Saw, patterns: [Pattern]) -> Plan {
       first_layouts_use_less(sound.layouts, at)
     }
 
-    layout = lay_out(pattern, group.orders, group.rack, saw)
+    layout = lay_out(pattern, group.orders, supply, saw)
     take_pieces(edit short, pattern)
     unused[pattern.stock] =
       Count.of(unused[pattern.stock] - pattern.bars) else fail Fault.too_many_bars
@@ -158,15 +182,25 @@ pub fn Plan.checked(group: Group, saw: Saw, patterns: [Pattern]) -> Plan {
   }
 
   for at, order in group.orders {
-    if short[at] > 0 and could_cut(order.length, group.rack, unused, layouts) {
+    if short[at] > 0 and could_cut(order.length, supply, unused, layouts) {
       fail Fault.needless_shortage
     }
   }
 
-  Plan { group, saw, layouts, short, unused }
+  for layout in layouts {
+    if layout.pattern.stock < group.rack.size { continue }
+    if could_take(layout.pattern.cuts, group, unused, saw) { fail Fault.needless_purchase }
+  }
+
+  Plan { group, saw, on_sale, supply, layouts, short, unused }
 }
 
 pub fn Plan.has_shortage(self) -> Bool { @short.any(count => count > 0) }
+
+// The bar that a pattern buys, or none if it takes its bars from the rack.
+pub fn Plan.bought(self, pattern: Pattern) -> read Listing? {
+  @on_sale.get(pattern.stock - @group.rack.size)
+}
 
 fn lay_out(pattern: Pattern, orders: [Order], rack: [Stock], saw: Saw) -> Layout {
   claim if succeeds {
@@ -240,6 +274,24 @@ fn could_cut(length: Millimetres, rack: [Stock], unused: [Count], layouts: [Layo
   }
 
   layouts.any(layout => layout.remainder >= length)
+}
+
+// Whether one unused bar or offcut in the rack could take all of these pieces.
+fn could_take(cuts: [Cut], group: Group, unused: [Count], saw: Saw) -> Bool {
+  require unused.size >= group.rack.size
+  require every cut in cuts { cut.order < group.orders.size }
+  claim result == not fits_none_unused(cuts, group, unused, saw)
+
+  var needed = -saw.kerf.units
+  for cut in cuts {
+    needed += cut.count * (group.orders[cut.order].length.units + saw.kerf.units)
+  }
+
+  for row, stock in group.rack {
+    if unused[row] > 0 and stock.length.units >= needed { return true }
+  }
+
+  false
 }
 
 proof fn first_cuts_need_less(cuts: [Cut], size: Int, orders: [Order], kerf: Int) {

@@ -1,5 +1,5 @@
 import ./job { Length }
-import ./samples { bars, oak, offcuts, order, pattern, usual_saw }
+import ./samples { bars, listing, oak, offcuts, order, pattern, usual_saw }
 
 // The blade loss and the remainder when two pieces of 500 are cut from a bar.
 fn two_pieces_from(length: Length) -> (Millimetres, Millimetres) {
@@ -40,6 +40,49 @@ test "each kind of wrong plan is refused" {
 test "a piece isn't short if it fits a remainder" {
   group = oak([order(500, 1), order(497, 1)], [bars(1000, 1)])
   expect Plan.checked(group, usual_saw, [pattern(0, 1, [(0, 1)])]) fails Fault.needless_shortage
+}
+
+test "a pattern past the rack's rows buys its bars" {
+  group = oak([order(900, 3)], [bars(1000, 1)])
+  patterns = [pattern(0, 1, [(0, 1)]), pattern(2, 2, [(0, 1)])]
+  plan = Plan.checked(group, usual_saw, patterns, [listing(2000, 9), listing(950, 4)])
+  expect plan.short == [0] and plan.unused == [0, 1_000_000_000, 999_999_998]
+  expect plan.bought(patterns[0]) is none and plan.bought(patterns[1]) == listing(950, 4)
+}
+
+test "each kind of wrong purchase is refused" {
+  group = oak([order(900, 1_000_000_000), order(900, 1)], [])
+  on_sale = [listing(1000, 5)]
+  (all_there_are, one_more) = (pattern(0, 1_000_000_000, [(0, 1)]), pattern(0, 1, [(1, 1)]))
+  expect Plan.checked(group, usual_saw, [all_there_are], on_sale).short == [0, 1]
+  expect Plan.checked(
+    group,
+    usual_saw,
+    [all_there_are, one_more],
+    on_sale,
+  ) fails Fault.too_many_bars
+  expect Plan.checked(group, usual_saw, [one_more], on_sale) fails Fault.needless_shortage
+  expect Plan.checked(
+    group,
+    usual_saw,
+    [pattern(1, 1, [(0, 1)])],
+    on_sale,
+  ) fails Fault.unknown_stock
+}
+
+// Buys a bar for two pieces of 500.
+fn bought_despite(stock: Stock) -> Plan {
+  Plan.checked(
+    oak([order(500, 2)], [stock]),
+    usual_saw,
+    [pattern(1, 1, [(0, 2)])],
+    [listing(2000, 9)],
+  )
+}
+
+test "a bar isn't bought if its pieces all fit one that's unused in the rack" {
+  expect bought_despite(each(offcuts(1003, 1), bars(1003, 1))) fails Fault.needless_purchase
+  expect bought_despite(each(offcuts(1002.99, 1), bars(6000, 0))) succeeds
 }
 
 test "the largest counts are refused without overflowing" {

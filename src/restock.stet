@@ -7,8 +7,8 @@ import ./job { Count, Order, Stock }
 import ./plan { Layout, Plan, bars_taken }
 import ./planning { Choice }
 
-// Of each sort of bar, `after` has what `before` had, less those that the saw lists cut, plus the
-// remainders that they save.
+// Of each sort of bar, `after` has what `before` had, less those that the saw lists take from it,
+// plus the remainders that they save, whether from those bars or from bought ones.
 pub spec fn is_restocked(after: [Stock], before: [Stock], choices: [Choice]) -> Bool {
   every sort: Stock {
     held(after, sort)
@@ -63,8 +63,9 @@ pub fn updated_rack(plan: Plan) -> List<Stock> {
 
   claim is_tidy(result)
 
-  // A plan's cost is just what the rack loses by it.
-  claim rack_worth(result) == rack_worth(plan.group.rack) - worth_lost(plan) by {
+  // A plan's cost is just what the rack loses by it, with the bars that it buys.
+  claim rack_worth(result)
+      == rack_worth(plan.group.rack) + worth_bought(plan) - worth_lost(plan) by {
     first_unused_worth(plan, plan.group.rack.size)
   }
 
@@ -85,7 +86,7 @@ pub fn updated_rack(plan: Plan) -> List<Stock> {
     }
 
     if not plan.saw.saves(layout.remainder) { continue }
-    source = plan.group.rack[layout.pattern.stock]
+    source = plan.supply[layout.pattern.stock]
     shelve(edit rack, Stock {
       ..source,
       kind: :offcut,
@@ -150,6 +151,16 @@ pub spec fn worth_of_one(stock: Stock) -> Int {
   if stock.kind == :bar { 10 * stock.length.units } else { 5 * stock.length.units }
 }
 
+pub spec fn worth_bought(plan: Plan) -> Int {
+  plan.layouts.sum(
+    layout => if plan.on_sale.get(layout.pattern.stock - plan.group.rack.size) is some(bar) {
+      layout.pattern.bars * 10 * bar.length.units
+    } else {
+      0
+    }
+  )
+}
+
 pub spec fn taken(plan: Plan, sort: Stock) -> Int {
   plan.layouts.sum(layout => if is_taken_as(plan, layout, sort) { layout.pattern.bars } else { 0 })
 }
@@ -164,7 +175,7 @@ pub spec fn saved(plan: Plan, layouts: [Layout], sort: Stock) -> Int {
 }
 
 pub spec fn is_saved_as(plan: Plan, layout: Layout, sort: Stock) -> Bool {
-  source = plan.group.rack.get(layout.pattern.stock) else return false
+  source = plan.supply.get(layout.pattern.stock) else return false
   sort.material == source.material
     and sort.kind == :offcut
     and sort.length == layout.remainder

@@ -1,4 +1,4 @@
-import ./samples { bars, oak, offcuts, order, pattern, usual_saw }
+import ./samples { bars, listing, oak, offcuts, order, pattern, usual_saw }
 
 test "a remainder is saved if it's at least as long as the saw keeps" {
   group = oak([order(697, 2), order(697.01, 1)], [bars(1000, 5)])
@@ -10,6 +10,13 @@ test "a new offcut joins others of its length, and a row that's used up goes" {
   group = oak([order(497, 1)], [offcuts(1000, 1), bars(500, 1), offcuts(500, 2), offcuts(40, 1)])
   plan = Plan.checked(group, usual_saw, [pattern(0, 1, [(0, 1)])])
   expect updated_rack(plan) == [bars(500, 1), offcuts(500, 3), offcuts(40, 1)]
+}
+
+test "it gains what's saved from bought bars, and never a bar that's on sale" {
+  group = oak([order(1497, 2)], [bars(1000, 1), offcuts(500, 1)])
+  plan =
+    Plan.checked(group, usual_saw, [pattern(2, 2, [(0, 1)])], [listing(2000, 9), listing(1000, 4)])
+  expect updated_rack(plan) == [bars(1000, 1), offcuts(500, 3)]
 }
 
 test "rows stay apart if together they'd be too many to read back" {

@@ -1,5 +1,8 @@
 // What the price list has on sale.
-import ./job { Listing, Material }
+import ./job { Listing, Material, Stock }
+
+// How many the supplier has of each bar that's on sale.
+const bars_in_store = 1_000_000_000
 
 // `on_sale` has each of the material's lengths once, at its lowest price, with the longest first.
 pub spec fn is_on_sale(on_sale: [Listing], price_list: [Listing], material: Material) -> Bool {
@@ -24,4 +27,24 @@ pub fn bars_on_sale(price_list: [Listing], material: Material) -> List<Listing> 
   on_sale.sort_by(bar => (-bar.length.units, bar.price.units))
   on_sale.dedup_by(bar => bar.length)
   on_sale
+}
+
+// `rows` has the rack's rows, and then a row of full bars for each bar on sale.
+pub spec fn is_supply(rows: [Stock], rack: [Stock], on_sale: [Listing]) -> Bool {
+  rows.size == rack.size + on_sale.size and rows[..rack.size] == rack and every at, bar in on_sale {
+    rows[rack.size + at]
+      == Stock { material: bar.material, kind: :bar, length: bar.length, count: 1_000_000_000 }
+  }
+}
+
+// All that a plan can cut from.
+pub fn supply(rack: [Stock], on_sale: [Listing]) -> List<Stock> {
+  claim is_supply(result, rack, on_sale)
+
+  rack + on_sale.map(bar => Stock {
+    material: bar.material,
+    kind: :bar,
+    length: bar.length,
+    count: bars_in_store,
+  })
 }
