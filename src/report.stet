@@ -1,9 +1,10 @@
-// The page that's printed: the saw list, what's short, and the updated rack.
+// The page that's printed: the saw list, what to buy, what's short, and the updated rack.
 import printf
-import ./cost { Cost }
+import ./cost { Cost, money }
 import ./job { Order, plain }
 import ./plan { Layout, Plan }
 import ./planning { Choice }
+import ./purchases { Bill }
 import ./restock
 import ./sheets
 
@@ -14,6 +15,9 @@ pub fn page(choices: [Choice]) -> Text {
   for choice in choices {
     if not choice.plan.layouts.is_empty() { text.add("\n{saw_list(choice)}") }
   }
+
+  bill = purchases.bill(choices)
+  if not bill.purchases.is_empty() { text.add("\nTO BUY\n{to_buy(bill)}") }
 
   if choices.any(choice => choice.plan.has_shortage()) {
     text.add("\nSHORT\n")
@@ -34,17 +38,23 @@ fn saw_list(choice: Choice) -> Text {
   var text = "{plan.group.material}\n"
   text.add("  Planned by {choice.planner.title}: {Cost.of(plan)}")
   text.add(" ({choice.planner.other().title}: {rival})\n")
-  for layout in plan.layouts { text.add(instructions(plan, layout)) }
+
+  // Bars from the rack come first, so that sawing can start before the delivery.
+  for layout in plan.layouts.sorted_by(it => plan.bought(it.pattern) is not none) {
+    text.add(instructions(plan, layout))
+  }
+
   text
 }
 
 fn instructions(plan: Plan, layout: Layout) -> Text {
   pattern = layout.pattern
-  stock = plan.group.rack[pattern.stock]
+  stock = plan.supply[pattern.stock]
+  verb = if plan.bought(pattern) is none { "Take" } else { "Buy" }
   source = "{pattern.bars} {stock.kind.name}{if pattern.bars > 1 { "s" } else { "" }}"
   each_one = if pattern.bars > 1 { " each" } else { "" }
 
-  var text = "  Take {source} of {plain(stock.length)}, and cut{each_one} into:\n"
+  var text = "  {verb} {source} of {plain(stock.length)}, and cut{each_one} into:\n"
   for cut in pattern.cuts {
     text.add("    {pieces(cut.count, plan.group.orders[cut.order])}\n")
   }
@@ -58,6 +68,17 @@ fn instructions(plan: Plan, layout: Layout) -> Text {
   }
 
   text + "    blade {plain(layout.blade_loss)}, {rest}\n"
+}
+
+fn to_buy(bill: Bill) -> Text {
+  var text = ""
+  for purchase in bill.purchases {
+    bar = purchase.bar
+    text.add("  {bar.material}: {purchase.count} x {plain(bar.length)}")
+    text.add(" at {money(bar.price.units)} = {money(purchase.amount)}\n")
+  }
+
+  text + "  total {money(bill.total)}\n"
 }
 
 fn shortages(plan: Plan) -> Text {

@@ -1,0 +1,50 @@
+// The order for the supplier.
+import ./cost { amount_due }
+import ./job { Listing }
+import ./plan { Plan, Positive, bars_taken }
+import ./planning { Choice }
+
+// One line of the order. Amounts are in cents.
+pub data Purchase { bar: Listing, count: Positive, amount: Int }
+
+// `purchases` has a line for each bar on sale that the plan buys, in the same order, and no others.
+pub spec fn is_order_for(purchases: [Purchase], plan: Plan) -> Bool {
+  rows = range_list(0, plan.on_sale.size).filter(at => bars_bought(plan, at) > 0)
+  purchases.size == rows.size and every line, at in rows {
+    plan.on_sale.get(at) == purchases[line].bar
+      and purchases[line].count == bars_bought(plan, at)
+      and purchases[line].amount == bars_bought(plan, at) * purchases[line].bar.price.units
+  }
+}
+
+pub spec fn bars_bought(plan: Plan, at: Int) -> Int {
+  bars_taken(plan.layouts, plan.group.rack.size + at)
+}
+
+pub fn for_plan(plan: Plan) -> List<Purchase> {
+  claim is_order_for(result, plan)
+  claim result.sum(purchase => purchase.amount) == amount_due(plan)
+
+  var purchases = List<Purchase>()
+  for at, bar in plan.on_sale {
+    row = plan.group.rack.size + at
+    count = plan.supply[row].count - plan.unused[row]
+    if count > 0 {
+      purchases.push(Purchase { bar, count, amount: count * bar.price.units })
+    }
+  }
+
+  purchases
+}
+
+// The whole order may be too large for an Int.
+pub data Bill { purchases: List<Purchase>, total: i128 }
+
+pub fn bill(choices: [Choice]) -> Bill {
+  claim result.purchases == choices.flat_map(choice => for_plan(choice.plan))
+  claim result.total == result.purchases.sum(purchase => purchase.amount)
+  claim result.total == choices.sum(choice => amount_due(choice.plan))
+
+  purchases = choices.flat_map(choice => for_plan(choice.plan))
+  Bill { purchases, total: purchases.sum(purchase => i128(purchase.amount)) }
+}
