@@ -197,6 +197,27 @@ pub fn Plan.checked(group: Group, saw: Saw, patterns: [Pattern], on_sale: [Listi
 
 pub fn Plan.has_shortage(self) -> Bool { @short.any(count => count > 0) }
 
+// The same orders, each for just the pieces that are short.
+pub fn Plan.still_short(self) -> List<Order> {
+  claim result.size == @group.orders.size
+    and every at, order in @group.orders { result[at] == Order { ..order, quantity: @short[at] } }
+
+  List.filled_by(@short.size, at => Order { ..@group.orders[at], quantity: @short[at] })
+}
+
+// Adds patterns for the pieces that are still short, whose rows are positions in `on_sale`.
+pub fn Plan.followed_by(self, purchases: [Pattern], on_sale: [Listing]) -> Plan {
+  claim if succeeds { is_for(result, @group, @saw, on_sale) }
+
+  var patterns = @layouts.map(layout => layout.pattern)
+  for purchase in purchases {
+    if purchase.stock >= on_sale.size { fail Fault.unknown_stock }
+    patterns.push(Pattern { ..purchase, stock: @group.rack.size + purchase.stock })
+  }
+
+  Plan.checked(@group, @saw, patterns, on_sale)
+}
+
 // The bar that a pattern buys, or none if it takes its bars from the rack.
 pub fn Plan.bought(self, pattern: Pattern) -> read Listing? {
   @on_sale.get(pattern.stock - @group.rack.size)

@@ -70,6 +70,16 @@ test "each kind of wrong purchase is refused" {
   ) fails Fault.unknown_stock
 }
 
+test "a plan can be followed by purchases for what's still short, but by no more from the rack" {
+  group = oak([order(900, 3), order(2000, 1)], [bars(1000, 1)])
+  plan = Plan.checked(group, usual_saw, [pattern(0, 1, [(0, 1)])])
+  on_sale = [listing(950, 4)]
+  expect plan.still_short() == [order(900, 2), order(2000, 1)]
+  expect plan.followed_by([pattern(0, 2, [(0, 1)])], on_sale).short == [0, 1]
+  expect plan.followed_by([pattern(0, 3, [(0, 1)])], on_sale) fails Fault.too_many_pieces
+  expect plan.followed_by([pattern(1, 2, [(0, 1)])], on_sale) fails Fault.unknown_stock
+}
+
 // Buys a bar for two pieces of 500.
 fn bought_despite(stock: Stock) -> Plan {
   Plan.checked(

@@ -1,16 +1,19 @@
 // One round of the search. It builds a whole plan, a pattern at a time, by asking the knapsack
 // search how to fill each sort of bar and taking the one that gives the most value for its cost.
 import ./cost
-import ./job { Group, Length, Millimetres, Saw }
+import ./job { Group, Length, Listing, Millimetres, Saw, Stock }
 import ./knapsack { Fill, Item, Saving }
 import ./plan { Cut, Pattern }
+import ./supplier
 
 // How a round rates things. `densities` has the value per unit of each length that's ordered, on
-// the scale of `cost.worth`. An offcut's yield is multiplied by `offcut_appeal`.
+// the scale of `cost.worth`. An offcut's yield is multiplied by `offcut_appeal`. `asking` has what
+// each bar on sale is taken to cost, on the same scale.
 pub data Prices {
   densities: Map<Length, F64>,
   favors_saving: Bool = true,
   offcut_appeal: F64 = 1.0,
+  asking: List<F64> = [],
 }
 
 // `steps` is the work that it took.
@@ -23,9 +26,11 @@ type Offer { fill: Fill, yield: F64 }
 // combination. `queues` has each item's unfinished orders, with the next to be cut last.
 type Round {
   group: read Group,
+  supply: List<Stock>,
   saw: Saw,
   saving: Saving,
   offcut_appeal: F64,
+  asking: List<F64>,
   items: List<Item>,
   queues: List<List<Size>>,
   wanted: List<Int>,
@@ -37,13 +42,15 @@ const steps_per_fill = 5000
 
 // Without `favors_saving`, every bar is filled until nothing more fits, so the plan passes its
 // check. With it, a piece may end up short although it fits a remainder.
-pub fn propose(group: Group, saw: Saw, prices: Prices) -> Proposal {
-  var round = Round.new(group, saw, prices), patterns = List<Pattern>()
+pub fn propose(group: Group, saw: Saw, prices: Prices, on_sale: [Listing] = []) -> Proposal {
+  require prices.asking.size == on_sale.size
+
+  var round = Round.new(group, saw, prices, on_sale), patterns = List<Pattern>()
   var offers = List<Offer?>()
-  for row in 0..group.rack.size { offers.push(round.offer(row)) }
+  for row in 0..round.supply.size { offers.push(round.offer(row)) }
 
   // An offer only gets worse as pieces run out, so it needn't be renewed until it seems the best.
-  while best_row(offers) is some(row) {
+  while round.next_row(offers) is some(row) {
     round.steps += offers.size
     offer = offers[row] else panic("the best row has an offer")
     if round.can_cut(row, offer.fill) {
@@ -56,12 +63,28 @@ pub fn propose(group: Group, saw: Saw, prices: Prices) -> Proposal {
   Proposal { patterns, steps: round.steps }
 }
 
+// The row with the best offer, except that no bar is bought for pieces that fit one in the rack.
+fn Round.next_row(self, offers: [Offer?]) -> Size? {
+  row = try best_row(offers)
+  if row < @group.rack.size { return row }
+
+  offer = offers[row] else panic("the best row has an offer")
+  needed = @supply[row].length.units - offer.fill.room
+  for at, stock in @group.rack {
+    if @held[at] > 0 and stock.length.units >= needed {
+      return best_row(offers[..@group.rack.size]) else row
+    }
+  }
+
+  row
+}
+
 fn best_row(offers: [Offer?]) -> Size? {
   row = try offers.find_max_by(offer => offer?.yield else 0.0)
   if offers[row] is none { none } else { row }
 }
 
-fn Round.new(group: Group, saw: Saw, prices: Prices) -> Round {
+fn Round.new(group: Group, saw: Saw, prices: Prices, on_sale: [Listing]) -> Round {
   var by_length = Map<Length, List<Size>>()
   for at, order in reverse group.orders {
     if order.quantity > 0 { by_length.get_or_insert(order.length, []).push(at) }
@@ -80,30 +103,39 @@ fn Round.new(group: Group, saw: Saw, prices: Prices) -> Round {
     queues.push(queue)
   }
 
+  supply = supplier.supply(group.rack, on_sale)
+  held: List<Int> = supply.map(stock => stock.count)
   Round {
     group,
+    supply,
     saw,
     saving: Saving {
       least: saw.keep.units + saw.kerf.units,
       density: if prices.favors_saving { F64(cost.worth_per_hundredth(:offcut)) } else { 0.0 },
     },
     offcut_appeal: prices.offcut_appeal,
+    asking: prices.asking,
     items,
     queues,
     wanted: group.orders.map(order => order.quantity),
-    held: group.rack.map(stock => stock.count),
+    held,
   }
 }
 
 fn Round.offer(edit self, row: Size) -> Offer? {
   if @held[row] == 0 { return none }
-  stock = @group.rack[row]
+  stock = @supply[row]
 
   // Every item has a kerf in its size, but the last piece needs none, so the bar gets one extra.
   var steps = steps_per_fill
   found = knapsack.best_fill(@items, stock.length.units + @saw.kerf.units, @saving, edit steps)
   @steps += steps_per_fill - steps
   fill = try found
+
+  // A bought bar is paid for in full, whatever is saved from it.
+  if @asking.get(row - @group.rack.size) is some(price) {
+    return Offer { fill, yield: fill.value / price }
+  }
 
   remainder = Millimetres.units(fill.room - @saw.kerf.units)
   saved = if @saving.value(fill.room) > 0.0 { cost.worth(:offcut, remainder) } else { 0 }

@@ -1,6 +1,7 @@
 // Short ways to write a job, for the other tests.
-import ./job { Count, Group, Kind, Length, Listing, Millimetres, Order, Price, Saw, Stock }
+import ./job { Count, Group, Kind, Length, Listing, Millimetres, Money, Order, Price, Saw, Stock }
 import ./plan { Cut, Pattern, Positive }
+import ./supplier
 
 pub const usual_saw = Saw { kerf: 3, keep: 300 }
 
@@ -48,3 +49,12 @@ pub fn SmallJob.group(self) -> Group {
 pub fn SmallJob.saw(self) -> Saw {
   Saw { kerf: Millimetres.units(@kerf * 250), keep: Millimetres(@keep * 5) }
 }
+
+// Each row is a length and a price. Some pieces of a SmallJob are too long for the shorter bars.
+pub data SmallPrices { rows: List<(Tens, Tens)> }
+
+pub fn SmallPrices.price_list(self) -> List<Listing> {
+  @rows.map(((tens, price)) => listing(Millimetres(tens * 15), Money(price)))
+}
+
+pub fn SmallPrices.on_sale(self) -> List<Listing> { supplier.bars_on_sale(@price_list(), "oak") }

@@ -3,9 +3,9 @@
 // wasteful bars are given more value, and the next round places them sooner. The method is known as
 // sequential value correction.
 import random
-import ./cost { Cost }
-import ./job { Group, Length, Saw }
-import ./plan { Fault, Plan }
+import ./cost { Cost, length_short }
+import ./job { Group, Length, Listing, Saw }
+import ./plan { Fault, Plan, is_for }
 import ./round { Prices }
 
 // The search counts steps and not time, so that the same job always gets the same plan.
@@ -14,7 +14,7 @@ const max_steps = 200_000_000
 
 // Fails only if the check finds a mistake in a round.
 pub fn best_plan(group: Group, saw: Saw) -> Plan {
-  claim if succeeds { result.group == group and result.saw == saw }
+  claim if succeeds { is_for(result, group, saw, []) }
 
   var prices = Prices { densities: first_densities(group) }, rng = random.new(1), steps = 0
   var best = run_round(group, saw, prices, edit steps), latest = copy best
@@ -29,33 +29,70 @@ pub fn best_plan(group: Group, saw: Saw) -> Plan {
   best
 }
 
-// No remainder is worth a piece. So if favoring them leaves any piece short, the round is also
-// tried with the bars packed full.
-fn run_round(group: Group, saw: Saw, prices: Prices, edit steps: Int) -> Plan {
-  claim if succeeds { result.group == group and result.saw == saw }
+// Plans the rack and the bars on sale together. The plan to beat is `from_rack` with bars bought
+// for what that leaves short, so a price list can't make a shortage worse.
+pub fn best_purchase(from_rack: Plan, on_sale: [Listing]) -> Plan {
+  claim if succeeds { is_for(result, from_rack.group, from_rack.saw, on_sale) }
+  claim if succeeds { length_short(result) <= length_short(from_rack) }
 
-  packing = Prices { ..prices, favors_saving: false }
-  thrifty = checked_round(group, saw, prices, edit steps) catch Fault.needless_shortage {
-    return checked_round(group, saw, packing, edit steps)
+  (group, saw) = (from_rack.group, from_rack.saw)
+  asking = asking_prices(on_sale)
+  var densities = first_densities(group), rng = random.new(1), steps = 0
+  var prices = Prices { densities, favors_saving: false, asking }
+  rest = Group { ..group, orders: from_rack.still_short(), rack: [] }
+  var best = from_rack.followed_by(round.propose(rest, saw, prices, on_sale).patterns, on_sale)
+  for _ in 0..max_rounds {
+    if steps >= max_steps { break }
+    put_rack_only_pieces_first(edit prices.densities, on_sale)
+    latest = run_round(group, saw, prices, edit steps, on_sale)
+    if Cost.of(latest) < Cost.of(best) { best = latest }
+    correct(edit densities, latest, edit rng)
+    prices = draw_buying_prices(densities, asking, edit rng)
   }
 
-  if not thrifty.has_shortage() { return thrifty }
-  packed = checked_round(group, saw, packing, edit steps)
+  best
+}
+
+// No remainder is worth a piece. So if favoring them leaves any piece short, the round is also
+// tried with the bars packed full.
+fn run_round(
+  group: Group,
+  saw: Saw,
+  prices: Prices,
+  edit steps: Int,
+  on_sale: [Listing] = [],
+) -> Plan {
+  claim if succeeds { is_for(result, group, saw, on_sale) }
+
+  packing = Prices { ..prices, favors_saving: false }
+  thrifty = checked_round(group, saw, prices, edit steps, on_sale) catch Fault.needless_shortage {
+    return checked_round(group, saw, packing, edit steps, on_sale)
+  }
+
+  if not prices.favors_saving or not thrifty.has_shortage() { return thrifty }
+  packed = checked_round(group, saw, packing, edit steps, on_sale)
   if Cost.of(packed) < Cost.of(thrifty) { packed } else { thrifty }
 }
 
-fn checked_round(group: Group, saw: Saw, prices: Prices, edit steps: Int) -> Plan {
-  claim if succeeds { result.group == group and result.saw == saw }
+fn checked_round(
+  group: Group,
+  saw: Saw,
+  prices: Prices,
+  edit steps: Int,
+  on_sale: [Listing] = [],
+) -> Plan {
+  claim if succeeds { is_for(result, group, saw, on_sale) }
 
-  proposal = round.propose(group, saw, prices)
+  proposal = round.propose(group, saw, prices, on_sale)
   steps += proposal.steps
-  Plan.checked(group, saw, proposal.patterns)
+  Plan.checked(group, saw, proposal.patterns, on_sale)
 }
 
 // These numbers were tuned on random jobs, whose costs changed little with any of them.
 const length_exponent = 0.02
 const short_premium = 1.5
 const jitter = 0.04
+const rack_only_premium = 1000.0
 
 const bar_density = F64(cost.worth_per_hundredth(:bar))
 
@@ -70,6 +107,38 @@ fn first_densities(group: Group) -> Map<Length, F64> {
 // have fitted in a full bar's scrap. So half of the rounds hold offcuts back.
 fn draw_offcut_appeal(edit rng: random.Rng) -> F64 {
   if rng.chance(0.5) { 1.0 } else { 0.3 + 0.5 * rng.float() }
+}
+
+// Puts prices on the scale of `cost.worth`, so that the bar that's the best value costs its worth.
+fn asking_prices(on_sale: [Listing]) -> List<F64> {
+  rates = on_sale.map(bar => F64(bar.price.units) / F64(cost.worth(:bar, bar.length)))
+  best_rate = rates.min() else return []
+  on_sale.map(bar => F64(bar.price.units) / best_rate)
+}
+
+// Bars are paid for whole, so the one that's the best value now may leave a dear one to buy last.
+// Rounds therefore vary how dear buying seems beside the rack, and each bar beside the others.
+fn draw_buying_prices(densities: Map<Length, F64>, asking: [F64], edit rng: random.Rng) -> Prices {
+  markup = 0.7 + 2.0 * rng.float()
+  spread = if rng.chance(0.5) { 1.0 } else { 0.0 }
+  shake = if rng.chance(0.5) { 0.3 } else { 0.0 }
+  var prices = Prices {
+    densities,
+    favors_saving: rng.chance(0.3),
+    offcut_appeal: draw_offcut_appeal(edit rng),
+    asking: asking.map(price => price * markup * (1.0 + spread * rng.float())),
+  }
+
+  for length in densities.keys() { prices.densities[length] *= 1.0 + shake * rng.float() }
+  prices
+}
+
+// No price is worth a piece, so one that's too long for any bar on sale outbids all that aren't.
+fn put_rack_only_pieces_first(edit densities: Map<Length, F64>, on_sale: [Listing]) {
+  premium = rack_only_premium * (densities.values().max() else return) / bar_density
+  for length in densities.keys() {
+    if on_sale.all(bar => bar.length < length) { densities[length] *= premium }
+  }
 }
 
 // Moves each length's value part of the way toward what its pieces cost in this plan. The random
@@ -92,11 +161,14 @@ fn Paid.add(edit self, density: F64, pieces: Int) {
 
 // Shares each bar's cost among its pieces. A piece that's short counts as a dear one.
 fn paid_densities(plan: Plan) -> Map<Length, Paid> {
+  asking = asking_prices(plan.on_sale)
   var paid = Map<Length, Paid>()
   for layout in plan.layouts {
-    stock = plan.group.rack[layout.pattern.stock]
+    stock = plan.supply[layout.pattern.stock]
     used = stock.length - layout.remainder
-    density = F64(cost.of_bar(stock, layout.remainder, plan.saw)) / F64(used.units)
+    spent = asking.get(layout.pattern.stock - plan.group.rack.size)
+      else F64(cost.of_bar(stock, layout.remainder, plan.saw))
+    density = spent / F64(used.units)
     for cut in layout.pattern.cuts {
       length = plan.group.orders[cut.order].length
       paid.get_or_insert(length, Paid {}).add(density, layout.pattern.bars * cut.count)

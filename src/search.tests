@@ -1,6 +1,7 @@
-import ./job { Millimetres, Order, Stock }
+import ./job { Millimetres, Money, Order, Stock }
 import ./old_module { OldModule }
-import ./samples { SmallJob, bars, oak, offcuts, order, usual_saw }
+import ./samples { SmallJob, SmallPrices, bars, listing, oak, offcuts, order, usual_saw }
+import ./supplier
 
 test "later rounds find the plan that the first one misses" {
   // The four short pieces fill a bar best, but then each long one needs a bar to itself.
@@ -164,5 +165,103 @@ test "on small jobs with a scarce rack it cuts all that can be cut, whatever is 
     var rooms = rack.map(it => it.length.units), least = Int.max_value()
     find_least_short(orders.map(it => it.length.units), edit rooms, 0, edit least)
     expect Cost.of(best_plan(oak(orders, rack), saw)).short == least
+  }
+}
+
+fn purchase_for(orders: [Order], rack: [Stock], on_sale: [Listing]) -> Plan {
+  best_purchase(best_plan(oak(orders, rack), usual_saw), on_sale)
+}
+
+test "the rack is used for the pieces that save buying, though others would fill it better" {
+  orders = [order(3500, 1), order(2000, 2)]
+  plan = purchase_for(orders, [offcuts(4003, 1)], [listing(3500, 50), listing(2000, 10)])
+  expect Cost.of(plan).to_pay == 2000
+}
+
+test "the rack is kept for a piece that's too long for any bar on sale, at any price" {
+  on_sale = [listing(3500, each(0.01, 1_000_000))]
+  expect purchase_for([order(3500, 2), order(4000, 1)], [bars(7003, 1)], on_sale).short == [0, 0]
+}
+
+test "one longer bar is bought in place of two that are better value" {
+  plan = purchase_for([order(1000, 4)], [], [listing(4200, 15), listing(3006, 10)])
+  expect Cost.of(plan).to_pay == 1500
+}
+
+test "when it buys, its plan always passes the check" (job: SmallJob, prices: SmallPrices) {
+  _ = best_purchase(best_plan(job.group(), job.saw()), prices.on_sale())
+}
+
+test "it passes with lengths, counts and prices of any size" (
+  orders: List<Order>,
+  rack: List<Stock>,
+  price_list: List<Listing>,
+  saw: Saw,
+) {
+  group = oak(
+    orders.first_items(6).map(it => Order { ..it, material: "oak" }),
+    rack.first_items(4).map(it => Stock { ..it, material: "oak" }),
+  )
+  listed = price_list.first_items(4).map(it => Listing { ..it, material: "oak" })
+  _ = best_purchase(best_plan(group, saw), supplier.bars_on_sale(listed, "oak"))
+}
+
+// The least length short, and then the least to pay, with the usual blade. It works that out for
+// every set of the pieces, which has a bit for each, as more and more bars are allowed.
+fn least_to_pay(pieces: [Int], rack: [Stock], price_list: [Listing]) -> (Int, Int) {
+  var least: List<(Int, Int)> = [(0, 0)], needed: List<Int> = [-300]
+  for piece in pieces {
+    least.append(least.map(((short, _)) => (short + piece, 0)))
+    needed.append(needed.map(length => length + piece + 300))
+  }
+
+  // A bar on sale may be used again for the rest of a set, so it takes the smaller sets first.
+  for bar in price_list {
+    for set in 0..least.size {
+      try_bar(edit least, set, needed, bar.length, bar.price.units)
+    }
+  }
+
+  for stock in rack {
+    for _ in 0..stock.count {
+      for set in reverse 0..least.size { try_bar(edit least, set, needed, stock.length, 0) }
+    }
+  }
+
+  least[least.size - 1]
+}
+
+// Tries each part of the set on the bar.
+fn try_bar(edit least: [(Int, Int)], set: Int, needed: [Int], length: Length, price: Int) {
+  var on_bar = set
+  while on_bar > 0 {
+    (short, to_pay) = least[set - on_bar]
+    if needed[on_bar] <= length.units and (short, to_pay + price) < least[set] {
+      least[set] = (short, to_pay + price)
+    }
+
+    on_bar = (on_bar - 1) & set
+  }
+}
+
+// README.md gives what this finds.
+test "on small jobs it cuts all that can be cut, and pays the least there is" {
+  var rng = random.new(each(0..4)), jobs = 0
+  while jobs < 50 {
+    var orders = List<Order>(), rack = List<Stock>(), price_list = List<Listing>()
+    for _ in 0..rng.between(5, 10) { orders.push(order(Millimetres(rng.between(300, 4000)), 1)) }
+    for _ in 0..rng.between(0, 3) { rack.push(offcuts(Millimetres(rng.between(500, 5500)), 1)) }
+    rack.push(bars(6000, rng.between(0, 1)))
+    for _ in 0..rng.between(1, 3) {
+      length = rng.between(6, 14) * 500
+      price_list.push(listing(Millimetres(length), Money.units(length * rng.between(30, 50) / 100)))
+    }
+
+    from_rack = best_plan(oak(orders, rack), usual_saw)
+    if not from_rack.has_shortage() { continue }
+    jobs += 1
+    found = Cost.of(best_purchase(from_rack, supplier.bars_on_sale(price_list, "oak")))
+    (short, to_pay) = least_to_pay(orders.map(it => it.length.units), rack, price_list)
+    expect found.short == short and found.to_pay == to_pay
   }
 }
