@@ -41,13 +41,19 @@ pub fn best_purchase(from_rack: Plan, on_sale: [Listing]) -> Plan {
   var prices = Prices { densities, favors_saving: false, asking }
   rest = Group { ..group, orders: from_rack.still_short(), rack: [] }
   var best = from_rack.followed_by(round.propose(rest, saw, prices, on_sale).patterns, on_sale)
-  for _ in 0..max_rounds {
+  for rounds_run in 0..max_rounds {
     if steps >= max_steps { break }
+    if rounds_run > 0 { prices = draw_buying_prices(densities, asking, edit rng) }
     put_rack_only_pieces_first(edit prices.densities, on_sale)
-    latest = run_round(group, saw, prices, edit steps, on_sale)
+
+    // Prices can be so far apart that a piece's value is lost in rounding, and then even a packed
+    // bar may have room for it. Such a round has no plan to offer.
+    latest = run_round(group, saw, prices, edit steps, on_sale) catch Fault.needless_shortage {
+      continue
+    }
+
     if Cost.of(latest) < Cost.of(best) { best = latest }
     correct(edit densities, latest, edit rng)
-    prices = draw_buying_prices(densities, asking, edit rng)
   }
 
   best

@@ -206,6 +206,21 @@ test "it passes with lengths, counts and prices of any size" (
   _ = best_purchase(best_plan(group, saw), supplier.bars_on_sale(listed, "oak"))
 }
 
+test "it finds a plan when the supplier runs out, and prices are as far apart as they can be" {
+  most = 1_000_000_000
+  orders = [
+    order(1_000_000, most),
+    order(404.03, 2_188_628),
+    order(1.28, most),
+    order(22.52, 1),
+    order(1_000_000, 5),
+    order(0.01, most),
+    order(20.24, 163_804),
+  ]
+  from_rack = best_plan(oak(orders, []), Saw { kerf: 3, keep: 9.92 })
+  expect best_purchase(from_rack, [listing(1_000_000, 0.01), listing(0.01, 1_000_000)]) succeeds
+}
+
 // The least length short, and then the least to pay, with the usual blade. It works that out for
 // every set of the pieces, which has a bit for each, as more and more bars are allowed.
 fn least_to_pay(pieces: [Int], rack: [Stock], price_list: [Listing]) -> (Int, Int) {
