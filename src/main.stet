@@ -72,7 +72,7 @@ fn run(options: Options) -> Outcome {
   claim if succeeds {
     any sheets.read_orders(_) returned orders {
       any sheets.read_rack(_) returned rack {
-        any planning.plan_all(_, _, _) returned choices {
+        any planning.plan_all(_, _, _, _) returned choices {
           is_planned_for(choices, orders, rack, options)
             and io.printed() == report.page(choices).bytes
             and restock.is_restocked(restock.whole_rack(choices), rack, choices)

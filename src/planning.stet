@@ -1,10 +1,12 @@
-// Gets two checked plans for each material, and chooses the cheaper.
-import ./cost { Cost, is_cheaper, is_cost_of }
+// Gets two checked plans for each material, and chooses the cheaper. If that leaves pieces short
+// and there are bars on sale, it does so again with plans that may buy them.
+import ./cost { Cost, is_cheaper, is_cost_of, length_short }
 import ./grouping { is_grouping }
-import ./job { Group, Material, Order, Saw, Stock }
+import ./job { Group, Listing, Material, Order, Saw, Stock }
 import ./old_module { OldModule }
-import ./plan { Fault, Plan }
+import ./plan { Fault, Pattern, Plan, is_for }
 import ./search
+import ./supplier { is_on_sale, is_supply }
 
 pub table Planner | title: Str {
   old_module      | "the old module"
@@ -16,7 +18,7 @@ pub fn Planner.other(self) -> Planner {
 }
 
 // Why a planner's answer can't be used.
-pub type Rejection = no_answer | raised(Text) | wrong(Fault)
+pub type Rejection = no_answer | raised(Text) | wrong(Fault) | more_short
 
 pub Rejection is Shown {
   fn text(self) -> Text {
@@ -24,6 +26,7 @@ pub Rejection is Shown {
       :no_answer => "it gave no usable answer"
       :raised(message) => "it stopped with an error: {message}"
       :wrong(fault) => fault.message
+      :more_short => "it leaves more short than a plan that buys nothing"
     }
   }
 }
@@ -83,8 +86,77 @@ pub spec fn is_no_worse_than_search(choice: Choice) -> Bool {
   }
 }
 
+// The same when it buys. The old module's plan is then its own for the rack, followed by its answer
+// about the pieces that are still short, with the bars on sale as its rack.
+pub spec fn buys_no_worse_than_old(choice: Choice) -> Bool {
+  (group, saw) = (choice.plan.group, choice.plan.saw)
+  any OldModule.longest_first(asked, kerf) returned answer {
+    asked == group
+      and kerf == saw.kerf
+      and if answer is :ok(patterns) and Plan.checked(group, saw, patterns) returns first {
+        is_no_worse_than_sequel(choice, first)
+      } else {
+        reports_rejection(choice, :old_module)
+      }
+  }
+}
+
+pub spec fn is_no_worse_than_sequel(choice: Choice, first: Plan) -> Bool {
+  on_sale = choice.plan.on_sale
+  any OldModule.longest_first(asked, kerf) returned answer {
+    asked.orders == first.still_short()
+      and is_supply(asked.rack, [], on_sale)
+      and kerf == first.saw.kerf
+      and if answer is :ok(purchases) and first.followed_by(purchases, on_sale) returns plan {
+        not is_cheaper(plan, choice.plan) and accounts_for(choice, :old_module, plan)
+      } else {
+        reports_rejection(choice, :old_module)
+      }
+  }
+}
+
+pub spec fn buys_no_worse_than_search(choice: Choice, from_rack: Plan) -> Bool {
+  if search.best_purchase(from_rack, choice.plan.on_sale) returns plan {
+    not is_cheaper(plan, choice.plan) and accounts_for(choice, :search, plan)
+  } else {
+    reports_rejection(choice, :search)
+  }
+}
+
+// `from_rack` is what's chosen with no price list. That stands, unless it leaves a listed material
+// short.
+pub spec fn follows_from(choice: Choice, from_rack: Choice, price_list: [Listing]) -> Bool {
+  (group, saw) = (from_rack.plan.group, from_rack.plan.saw)
+  is_listed = any listed in price_list { listed.material == group.material }
+  is_short = any count in from_rack.plan.short { count > 0 }
+  if is_listed and is_short {
+    choice.plan.group == group
+      and choice.plan.saw == saw
+      and is_on_sale(choice.plan.on_sale, price_list, group.material)
+      and length_short(choice.plan) <= length_short(from_rack.plan)
+      and buys_no_worse_than_old(choice)
+      and buys_no_worse_than_search(choice, from_rack.plan)
+  } else {
+    choice == from_rack
+  }
+}
+
+pub spec fn is_well_chosen(choice: Choice, price_list: [Listing]) -> Bool {
+  any choose(_, _, _) returned from_rack {
+    from_rack.plan.on_sale.is_empty()
+      and is_no_worse_than_old(from_rack)
+      and is_no_worse_than_search(from_rack)
+      and follows_from(choice, from_rack, price_list)
+  }
+}
+
 // It uses no clock and no fresh random numbers, so the same job always gets the same plans.
-pub fn plan_all(orders: [Order], rack: [Stock], saw: Saw) -> List<Choice> uses OldModule {
+pub fn plan_all(
+  orders: [Order],
+  rack: [Stock],
+  saw: Saw,
+  price_list: [Listing] = [],
+) -> List<Choice> uses OldModule {
   claim if succeeds {
     is_grouping(result.map(choice => choice.plan.group), orders, rack)
   }
@@ -94,36 +166,58 @@ pub fn plan_all(orders: [Order], rack: [Stock], saw: Saw) -> List<Choice> uses O
   }
 
   claim if succeeds {
-    every choice in result {
-      is_no_worse_than_old(choice) and is_no_worse_than_search(choice)
-    }
+    every choice in result { is_well_chosen(choice, price_list) }
   }
 
-  // With the first claim, this says that the old module is asked just once about each material.
-  claim if succeeds { OldModule.longest_first.calls.size == result.size }
+  // The old module is asked about each material, and again only about one that may be bought.
+  claim if succeeds {
+    result.size
+      <= OldModule.longest_first.calls.size
+      <= result.size + result.count(choice => not choice.plan.on_sale.is_empty())
+  }
 
   var choices = List<Choice>()
   groups = grouping.by_material(orders, rack)
   for at, group in groups {
     invariant choices.map(choice => choice.plan.group) == groups[..at]
-    invariant every choice in choices { is_no_worse_than_old(choice) }
-    invariant OldModule.longest_first.calls.size == choices.size
+    invariant every choice in choices { is_well_chosen(choice, price_list) }
+    invariant choices.size
+      <= OldModule.longest_first.calls.size
+      <= choices.size + choices.count(choice => not choice.plan.on_sale.is_empty())
 
-    choices.push(plan_group(group, saw))
+    choices.push(plan_group(group, saw, price_list))
   }
 
   choices
 }
 
-fn plan_group(group: Group, saw: Saw) -> Choice {
+fn plan_group(group: Group, saw: Saw, price_list: [Listing]) -> Choice {
   claim if succeeds { result.plan.group == group and result.plan.saw == saw }
-  claim if succeeds {
-    is_no_worse_than_old(result) and is_no_worse_than_search(result)
+  claim if succeeds { is_well_chosen(result, price_list) }
+  claim 1 <= OldModule.longest_first.calls.size <= 2
+  claim if succeeds and result.plan.on_sale.is_empty() { OldModule.longest_first.calls.size == 1 }
+
+  by_old = old_attempt(group, saw)
+  from_rack = choose(group.material, by_old, search_attempt(group, saw))
+  on_sale = supplier.bars_on_sale(price_list, group.material)
+  if on_sale.is_empty() or not from_rack.plan.has_shortage() { return from_rack }
+
+  choose_purchase(
+    from_rack.plan,
+    old_purchase(by_old, on_sale),
+    search_purchase(from_rack.plan, on_sale),
+  )
+}
+
+// The search starts from `from_rack`, but the old module's plan may leave more short than that.
+fn choose_purchase(from_rack: Plan, by_old: Attempt, by_search: Attempt) -> Choice {
+  material = from_rack.group.material
+  if (by_old, by_search) is (:passed(plan), :rejected(why))
+      and Cost.of(plan).short > Cost.of(from_rack).short {
+    fail NoPlan { material, old_module: :more_short, search: why }
   }
 
-  claim OldModule.longest_first.calls.size == 1
-
-  choose(group.material, old_attempt(group, saw), search_attempt(group, saw))
+  choose(material, by_old, by_search)
 }
 
 // On a tie, the workshop gets the plan that it's used to.
@@ -155,20 +249,34 @@ fn choose(material: Material, by_old: Attempt, by_search: Attempt) -> Choice {
   }
 }
 
-fn old_attempt(group: Group, saw: Saw) -> Attempt {
-  claim if result is :passed(plan) { plan.group == group and plan.saw == saw }
-
-  patterns = match OldModule.longest_first(group, saw.kerf) {
+fn ask_old_module(group: Group, saw: Saw) -> List<Pattern> {
+  match OldModule.longest_first(group, saw.kerf) {
     :ok(patterns) => patterns
-    :failed(error) => return :rejected(:raised(error.message))
-    :timed_out | :canceled | :malformed => return :rejected(:no_answer)
+    :failed(error) => fail Rejection.raised(error.message)
+    :timed_out | :canceled | :malformed => fail Rejection.no_answer
   }
+}
 
+fn old_attempt(group: Group, saw: Saw) -> Attempt {
+  claim if result is :passed(plan) { is_for(plan, group, saw, []) }
+
+  patterns = ask_old_module(group, saw) catch why { return :rejected(why) }
   :passed(Plan.checked(group, saw, patterns) catch fault { return :rejected(:wrong(fault)) })
 }
 
+fn old_purchase(from_rack: Attempt, on_sale: [Listing]) -> Attempt {
+  :passed(first) = from_rack else return from_rack
+  rest = Group { ..first.group, orders: first.still_short(), rack: supplier.supply([], on_sale) }
+  purchases = ask_old_module(rest, first.saw) catch why { return :rejected(why) }
+  :passed(first.followed_by(purchases, on_sale) catch fault { return :rejected(:wrong(fault)) })
+}
+
 fn search_attempt(group: Group, saw: Saw) -> Attempt {
-  claim if result is :passed(plan) { plan.group == group and plan.saw == saw }
+  claim if result is :passed(plan) { is_for(plan, group, saw, []) }
 
   :passed(search.best_plan(group, saw) catch fault { return :rejected(:wrong(fault)) })
+}
+
+fn search_purchase(from_rack: Plan, on_sale: [Listing]) -> Attempt {
+  :passed(search.best_purchase(from_rack, on_sale) catch fault { return :rejected(:wrong(fault)) })
 }

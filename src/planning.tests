@@ -1,5 +1,7 @@
 import glue
-import ./samples { SmallJob, Tens, bars, oak, offcuts, order, pattern, usual_saw }
+import ./samples {
+  SmallJob, SmallPrices, Tens, bars, listing, oak, offcuts, order, pattern, usual_saw,
+}
 
 test "the old module cuts the longest piece first, from an offcut if it can" {
   group = oak([order(300.5, 2), order(800, 1)], [bars(1000, 5), offcuts(850, 1)])
@@ -81,4 +83,48 @@ test "if neither plan can be used, both reasons are given" {
   no_plan = NoPlan { material: "oak", old_module: :raised("oops"), search: :wrong(:uncut_bar) }
   expect "{no_plan}"
     == "neither plan for oak can be used. The old module's: it stopped with an error: oops. The search's: it takes a bar and cuts nothing from it"
+}
+
+test "the old module buys for what its own plan leaves short, on the shortest bar that will do" {
+  group = oak([order(3200, 1), order(2400, 2)], [offcuts(5000, 1)])
+  on_sale = [listing(6000, 1), listing(2400, 9)]
+  :passed(plan) = old_purchase(old_attempt(group, usual_saw), on_sale) else panic("it's rejected")
+  expect plan.layouts.map(layout => layout.pattern)
+    == [pattern(0, 1, [(0, 1)]), pattern(2, 2, [(1, 1)])]
+}
+
+test "a price list matters only when pieces are short, and never leaves more short" (
+  job: SmallJob,
+  prices: SmallPrices,
+) {
+  (group, saw) = (job.group(), job.saw())
+  without = plan_group(group, saw, [])
+  choice = plan_group(group, saw, prices.price_list())
+  if prices.rows.is_empty() or not without.plan.has_shortage() { expect choice == without }
+  expect choice.rival is :beaten(_)
+  expect Cost.of(choice.plan).short <= Cost.of(without.plan).short
+}
+
+test "if either of the old module's answers is missing or wrong, the search's purchase is used" {
+  sound_answers = each(0, 1)
+  if sound_answers == 1 {
+    OldModule.longest_first.answer_next(:ok([pattern(0, 1, [(0, 1)])]))
+  }
+
+  OldModule.longest_first.answer_next(each(:malformed, :ok([]), :ok([pattern(1, 1, [(0, 1)])])))
+
+  choice = plan_all([order(800, 2)], [offcuts(850, 1)], usual_saw, [listing(900, 5)])[0]
+  expect choice.planner == :search and choice.rival is :rejected(_)
+  expect choice.plan.short == [0] and Cost.of(choice.plan).to_pay == 500
+  expect OldModule.longest_first.calls.size == sound_answers + 1
+}
+
+test "with no plan from the search, the old module's is used unless it leaves more short" {
+  group = oak([order(600, 1), order(498, 2)], [offcuts(1000, 1)])
+  longest = Plan.checked(group, usual_saw, [pattern(0, 1, [(0, 1)])])
+  fullest = Plan.checked(group, usual_saw, [pattern(0, 1, [(1, 2)])])
+  by_old = old_purchase(:passed(longest), [listing(100, 1)])
+  wrong = Attempt.rejected(:wrong(:overfull_bar))
+  expect choose_purchase(longest, by_old, wrong).planner == :old_module
+  expect choose_purchase(fullest, by_old, wrong) fails NoPlan { old_module: :more_short, .. }
 }
