@@ -1,8 +1,8 @@
-// cutbars ORDERS RACK [--kerf MM] [--keep MM]
+// cutbars ORDERS RACK [--kerf MM] [--keep MM] [--buy PRICES]
 import cli
 import io
 import system
-import ./job { Length, LengthOrZero, Order, Saw, Stock }
+import ./job { Length, LengthOrZero, Listing, Order, Saw, Stock }
 import ./grouping { is_grouping }
 import ./plan
 import ./planning { Choice }
@@ -16,10 +16,16 @@ data Options {
   rack: cli.File,  // CSV with the columns material, kind (bar or offcut), length and count
   kerf: LengthOrZero = 3,  // the width of the blade's cut
   keep: Length = 300,  // the shortest remainder that's worth saving
+  // CSV with the columns material, length and price, to buy from if the rack runs out
+  buy: cli.File?,
 }
 
 Options is cli.Cli {
-  orders as "ORDERS", rack as "RACK", kerf as "--kerf MM", keep as "--keep MM"
+  orders as "ORDERS",
+  rack as "RACK",
+  kerf as "--kerf MM",
+  keep as "--keep MM",
+  buy as "--buy PRICES"
 }
 
 table Outcome | exit_code: u8 {
@@ -57,6 +63,14 @@ spec fn is_planned_for(
   }
 }
 
+spec fn is_price_list_given(price_list: [Listing], options: Options) -> Bool {
+  if options.buy is none {
+    price_list.is_empty()
+  } else {
+    any sheets.read_price_list(_) returned rows { rows == price_list }
+  }
+}
+
 spec fn is_all_cut(choices: [Choice]) -> Bool {
   every choice in choices {
     every at, order in choice.plan.group.orders {
@@ -72,8 +86,9 @@ fn run(options: Options) -> Outcome {
   claim if succeeds {
     any sheets.read_orders(_) returned orders {
       any sheets.read_rack(_) returned rack {
-        any planning.plan_all(_, _, _, _) returned choices {
+        any planning.plan_all(_, _, _, price_list) returned choices {
           is_planned_for(choices, orders, rack, options)
+            and is_price_list_given(price_list, options)
             and io.printed() == report.page(choices).bytes
             and restock.is_restocked(restock.whole_rack(choices), rack, choices)
             and result == if is_all_cut(choices) { :all_cut } else { :some_short }
@@ -84,8 +99,14 @@ fn run(options: Options) -> Outcome {
 
   orders = read_sheet(options.orders, sheets.read_orders)
   rack = read_sheet(options.rack, sheets.read_rack)
+  price_list: List<Listing> = if options.buy is some(file) {
+    read_sheet(file, sheets.read_price_list)
+  } else {
+    []
+  }
+
   saw = Saw { kerf: options.kerf, keep: options.keep }
-  choices = planning.plan_all(orders, rack, saw) catch e {
+  choices = planning.plan_all(orders, rack, saw, price_list) catch e {
     fail Failure { outcome: :no_saw_list, message: "{e}" }
   }
 

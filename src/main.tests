@@ -136,3 +136,220 @@ test "bad input is named, and nothing is planned" with scenarios {
     expect run_command("orders rack --kerf -1").exit_code == 2
   })
 }
+
+fn with_price_list(orders: Str, rack: Str, prices: Str, scene: fn()) {
+  with_sheets(orders, rack, () => {
+    scenarios.write_file("prices", prices)
+    scene()
+  })
+}
+
+test "bars are bought for what the rack can't give, and their remainders are saved" with scenarios {
+  orders = "steel,2500,6,rail\n"
+  prices = "material,length,price\nsteel,6000,24.5\n"
+  page = """
+    SAW LIST
+
+    steel
+      Planned by the old module: cost 16509 from 3 bars, 49.00 to pay (the search: cost 16509 from 3 bars, 49.00 to pay)
+      Take 1 bar of 6000, and cut into:
+        2 x 2500  rail
+        blade 6, save 994
+      Buy 2 bars of 6000, and cut each into:
+        2 x 2500  rail
+        blade 6, save 994
+
+    TO BUY
+      steel: 2 x 6000 at 24.50 = 49.00
+      total 49.00
+
+    UPDATED RACK
+    material,kind,length,count
+    steel,offcut,994,3
+    brass,offcut,400,1
+
+    """
+  with_price_list(orders, "steel,bar,6000,1\nbrass,offcut,400,1\n", prices, () => {
+    expect run_command("orders rack --buy prices") == CommandResult { stdout: page }
+  })
+}
+
+test "less to pay comes before a lower cost" with scenarios {
+  orders = "pine,1400,2,slat\n"
+  prices = "material,length,price\npine,3000,14.00\npine,4200,12.60\n"
+  page = """
+    SAW LIST
+
+    pine
+      Planned by the search: cost 3503 from 1 bar, 12.60 to pay (the old module: cost 3000 from 1 bar, 14.00 to pay)
+      Buy 1 bar of 4200, and cut into:
+        2 x 1400  slat
+        blade 6, save 1394
+
+    TO BUY
+      pine: 1 x 4200 at 12.60 = 12.60
+      total 12.60
+
+    UPDATED RACK
+    material,kind,length,count
+    pine,offcut,1394,1
+
+    """
+  with_price_list(orders, "", prices, () => {
+    expect run_command("orders rack --buy prices") == CommandResult { stdout: page }
+  })
+}
+
+test "the search plans the rack and the bars on sale together" with scenarios {
+  orders = "steel,3200,1,beam\nsteel,2700,1,post\nsteel,2400,2,rail\n"
+  prices = "material,length,price\nsteel,6000,24.50\n"
+  page = """
+    SAW LIST
+
+    steel
+      Planned by the search: cost 8500 from 2 bars, 24.50 to pay (the old module: cost 11356 from 3 bars, 49.00 to pay)
+      Take 1 offcut of 5000, and cut into:
+        2 x 2400  rail
+        blade 6, scrap 194
+      Buy 1 bar of 6000, and cut into:
+        1 x 3200  beam
+        1 x 2700  post
+        blade 6, scrap 94
+
+    TO BUY
+      steel: 1 x 6000 at 24.50 = 24.50
+      total 24.50
+
+    UPDATED RACK
+    material,kind,length,count
+
+    """
+  with_price_list(orders, "steel,offcut,5000,1\n", prices, () => {
+    expect run_command("orders rack --buy prices") == CommandResult { stdout: page }
+  })
+}
+
+test "a piece stays short if it's too long for what's on sale, or its material isn't listed"
+    with scenarios {
+  orders = "steel,8000,1,ridge\nsteel,6500,1,beam\nsteel,3400,2,post\nbrass,250,2,handle\n"
+  prices = "material,length,price\nsteel,6000,24.50\nBrass,1000,9\n"
+  page = """
+    SAW LIST
+
+    steel
+      Planned by the old module: cost 16154.5 from 3 bars, 49.00 to pay, 8000 short (the search: cost 16154.5 from 3 bars, 49.00 to pay, 8000 short)
+      Take 1 bar of 7000, and cut into:
+        1 x 6500  beam
+        blade 3, save 497
+      Buy 2 bars of 6000, and cut each into:
+        1 x 3400  post
+        blade 3, save 2597
+
+    brass
+      Planned by the old module: cost 200 from 1 bar, 250 short (the search: cost 200 from 1 bar, 250 short)
+      Take 1 offcut of 400, and cut into:
+        1 x 250  handle
+        blade 3, scrap 147
+
+    TO BUY
+      steel: 2 x 6000 at 24.50 = 49.00
+      total 49.00
+
+    SHORT
+      steel: 1 x 8000  ridge
+      brass: 1 x 250  handle
+
+    UPDATED RACK
+    material,kind,length,count
+    steel,offcut,497,1
+    steel,offcut,2597,2
+
+    """
+  with_price_list(orders, "steel,bar,7000,1\nbrass,offcut,400,1\n", prices, () => {
+    expect run_command("orders rack --buy prices") == CommandResult { exit_code: 1, stdout: page }
+  })
+}
+
+test "nothing is bought if the cheaper plan for the rack cuts everything" with scenarios {
+  orders = "oak,3200,1,beam\noak,2400,2,rail\n"
+  prices = "material,length,price\noak,6000,0.01\n"
+  page = """
+    SAW LIST
+
+    oak
+      Planned by the search: cost 5800 from 2 bars (the old module: cost 4453 from 2 bars, 2400 short)
+      Take 1 offcut of 5000, and cut into:
+        2 x 2400  rail
+        blade 6, scrap 194
+      Take 1 bar of 3300, and cut into:
+        1 x 3200  beam
+        blade 3, scrap 97
+
+    UPDATED RACK
+    material,kind,length,count
+
+    """
+  with_price_list(orders, "oak,offcut,5000,1\noak,bar,3300,1\n", prices, () => {
+    expect run_command("orders rack --buy prices") == CommandResult { stdout: page }
+  })
+}
+
+test "the price list is read like the rack, its lowest price counts, and money is exact"
+    with scenarios {
+  orders = "tube,5000,1,mast\ntube,2800.5,3,arm\nwire,997.5,1000000000,pin\n"
+  prices = """
+    price,supplier,material,length
+    999999.99,A,wire,1000
+    15,A,tube,3000
+    13.95,B,tube,3000
+    30,A, tube ,5200
+    14.5,C,tube,3000.00
+    5,A,zinc,2000
+
+    """
+  page = """
+    SAW LIST
+
+    tube
+      Planned by the old module: cost 14200 from 4 bars, 71.85 to pay (the search: cost 14200 from 4 bars, 71.85 to pay)
+      Buy 1 bar of 5200, and cut into:
+        1 x 5000  mast
+        blade 2.5, scrap 197.5
+      Buy 3 bars of 3000, and cut each into:
+        1 x 2800.5  arm
+        blade 2.5, scrap 197
+
+    wire
+      Planned by the old module: cost 1000000000000 from 1000000000 bars, 999999990000000.00 to pay (the search: cost 1000000000000 from 1000000000 bars, 999999990000000.00 to pay)
+      Buy 1000000000 bars of 1000, and cut each into:
+        1 x 997.5  pin
+        blade 2.5, nothing left
+
+    TO BUY
+      tube: 1 x 5200 at 30.00 = 30.00
+      tube: 3 x 3000 at 13.95 = 41.85
+      wire: 1000000000 x 1000 at 999999.99 = 999999990000000.00
+      total 999999990000071.85
+
+    UPDATED RACK
+    material,kind,length,count
+
+    """
+  with_price_list(orders, "", prices, () => {
+    expect run_command("orders rack --buy prices --kerf 2.5") == CommandResult { stdout: page }
+  })
+}
+
+test "a missing or bad price list is bad input, even if nothing needs buying" with scenarios {
+  rack = each("steel,bar,6000,1\n", "")
+  prices = "material,length,price\nsteel,6000,24.50\nsteel,3000,0\n"
+  with_price_list("steel,2500,1,rail\n", rack, prices, () => {
+    expect run_command("orders rack --buy prices")
+      == refusal("prices: price: must be above 0 and at most 1000000, on line 3")
+    expect run_command("orders rack --buy gone") == refusal("gone: no such file or folder")
+
+    scenarios.write_file("prices", "material,length,price\nsteel,6000,24.505\n")
+    expect run_command("orders rack --buy prices")
+      == refusal("prices: price: must be a number with at most 2 decimal places, on line 2")
+  })
+}
