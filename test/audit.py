@@ -10,7 +10,7 @@ import random
 import re
 import subprocess
 import sys
-from collections import Counter, namedtuple
+from collections import Counter, defaultdict, namedtuple
 from decimal import Decimal
 from pathlib import Path
 
@@ -20,12 +20,14 @@ sys.path.insert(0, str(Path(__file__).resolve().parent.parent / "legacy"))
 import cutlist
 
 Order = namedtuple("Order", "material length quantity label")
-Bar = namedtuple("Bar", "material kind length bars pieces blade fate remainder")
-Cost = namedtuple("Cost", "short spent bars")  # These compare as README.md says that plans do.
+Listing = namedtuple("Listing", "material length price")
+Bar = namedtuple("Bar", "material is_bought kind length bars pieces blade fate remainder")
+Cost = namedtuple("Cost", "short to_pay spent bars")  # These compare as README.md says that plans do.
 Heading = namedtuple("Heading", "planner cost rival rival_cost")
 
 OLD, SEARCH = "the old module", "the search"
-COST = r"cost (\S+) from (\d+) (bars?)(?:, (\S+) short)?"
+COST = r"cost (\S+) from (\d+) (bars?)(?:, (\d+\.\d\d) to pay)?(?:, (\S+) short)?"
+BARS_IN_STORE = 10**9
 
 # Counts the cases that a check needs in order to mean anything, so that the jobs can't drift away from them.
 seen = Counter()
@@ -36,9 +38,9 @@ class Row(namedtuple("Row", "material kind length count")):
     is_offcut = property(lambda self: self.kind == "offcut")
 
 
-def write_sheets(orders, rack):
-    """Writes the two files as people do: columns in any order, one that isn't ours, and stray spaces."""
-    for name, kind, rows in [("orders.csv", Order, orders), ("rack.csv", Row, rack)]:
+def write_sheets(orders, rack, price_list):
+    """Writes the files as people do: columns in any order, one that isn't ours, and stray spaces."""
+    for name, kind, rows in [("orders.csv", Order, orders), ("rack.csv", Row, rack), ("prices.csv", Listing, price_list)]:
         columns = mess.sample([*kind._fields, "note"], len(kind._fields) + 1)
         with open(name, "w", newline="", encoding="utf-8") as file:
             sheet = csv.writer(file, lineterminator=mess.choice(["\n", "\r\n"]))
@@ -47,40 +49,43 @@ def write_sheets(orders, rack):
                 sheet.writerow(mess.choice(["{}", " {} "]).format(getattr(row, it, 7)) for it in columns)
 
 
-def run(kerf, keep, stdout=subprocess.PIPE):
+def run(kerf, keep, *options, stdout=subprocess.PIPE):
     command = [os.environ["PROGRAM"], "orders.csv", "rack.csv", "--kerf", str(kerf), "--keep", str(keep)]
-    return subprocess.run(command, stdout=stdout, stderr=subprocess.PIPE, encoding="utf-8")
+    return subprocess.run([*command, *options], stdout=stdout, stderr=subprocess.PIPE, encoding="utf-8")
 
 
-def read_cost(spent, bars, noun, short):
-    assert (noun == "bar") == (bars == "1") and short != "0"
-    return Cost(Decimal(short or 0), Decimal(spent), int(bars))
+def read_cost(spent, bars, noun, to_pay, short):
+    assert (noun == "bar") == (bars == "1") and to_pay != "0.00" and short != "0"
+    return Cost(Decimal(short or 0), Decimal(to_pay or 0), Decimal(spent), int(bars))
 
 
 def read_page(page):
-    """Returns each material's heading, the bars, the short pieces and the updated rack.
+    """Returns each material's heading, the bars, TO BUY's lines, the short pieces and the updated rack.
 
     A piece is (material, length, label).
     """
-    # A material may be named like one of these two titles, but then "Planned by" comes next.
+    # A material may be named like one of these titles, but then "Planned by" comes next.
     page, sheet = page.rsplit("\nUPDATED RACK\n", 1)
     saw_list, *rest = re.split(r"\nSHORT\n(?!  Planned by )", page)
     [shortages] = rest or [""]
+    saw_list, *rest = re.split(r"\nTO BUY\n(?!  Planned by )", saw_list)
+    [to_buy] = rest or [""]
 
     headings, bars = {}, []
     for line in saw_list.splitlines()[1:]:
         if found := re.fullmatch(rf"  Planned by (.+?): {COST} \((.+?): {COST}\)", line):
             assert material not in headings, line
             parts = found.groups()
-            headings[material] = Heading(parts[0], read_cost(*parts[1:5]), parts[5], read_cost(*parts[6:]))
-        elif found := re.fullmatch(r"  Take (\d+) (bar|offcut)(s?) of (\S+), and cut( each)? into:", line):
-            count, kind, length, pieces = int(found[1]), found[2], Decimal(found[4]), Counter()
-            assert bool(found[3]) == bool(found[5]) == (count > 1), line
+            headings[material] = Heading(parts[0], read_cost(*parts[1:6]), parts[6], read_cost(*parts[7:]))
+        elif found := re.fullmatch(r"  (Take|Buy) (\d+) (bar|offcut)(s?) of (\S+), and cut( each)? into:", line):
+            count, pieces = int(found[2]), Counter()
+            source = found[1] == "Buy", found[3], Decimal(found[5])
+            assert bool(found[4]) == bool(found[6]) == (count > 1), line
         elif found := re.fullmatch(r"    ([1-9]\d*) x (\S+)(?:  (.+))?", line):
             pieces[material, Decimal(found[2]), found[3] or ""] += int(found[1])
         elif found := re.fullmatch(r"    blade (\S+), (save|scrap|nothing) (\S+)", line):
             remainder = 0 if found[2] == "nothing" else Decimal(found[3])
-            bars.append(Bar(material, kind, length, count, pieces, Decimal(found[1]), found[2], remainder))
+            bars.append(Bar(material, *source, count, pieces, Decimal(found[1]), found[2], remainder))
         elif line:
             assert not line.startswith(" "), line
             material = line
@@ -91,7 +96,8 @@ def read_page(page):
         short[found[1], Decimal(found[3]), found[4] or ""] += int(found[2])
 
     rows = list(csv.reader(sheet.splitlines()))[1:]
-    return headings, bars, short, [Row(name, kind, Decimal(length), int(count)) for name, kind, length, count in rows]
+    updated = [Row(name, kind, Decimal(length), int(count)) for name, kind, length, count in rows]
+    return headings, bars, to_buy.splitlines(), short, updated
 
 
 def tally(rack):
@@ -105,16 +111,26 @@ def worth(kind, length):
     return length / 2 if kind == "offcut" else length
 
 
-def old_plan(orders, rack, kerf, keep):
-    """Returns the old module's cost, and its saw list as (kind, length, bars, pieces) for each pattern."""
-    short, spent, saw_list = sum(order.length * order.quantity for order in orders), 0, []
-    for stock, bars, cuts in cutlist.longest_first(orders, rack, kerf):
-        row = rack[stock]
-        short -= bars * sum(orders[at].length * count for at, count in cuts)
-        remainder = row.length - sum((orders[at].length + kerf) * count for at, count in cuts)
-        spent += bars * (worth(row.kind, row.length) - (remainder / 2 if remainder >= keep else 0))
-        saw_list.append((row.kind, row.length, bars, Counter({piece_of(orders[at]): n for at, n in cuts})))
-    return Cost(short, spent, sum(bars for _, _, bars, _ in saw_list)), saw_list
+def old_plan(orders, rack, prices, kerf, keep):
+    """Returns the old module's cost, and its saw list as (is_bought, kind, length, bars, pieces) for each pattern.
+
+    `prices` has the price of each length that may be bought.
+    """
+    on_sale = [Row("", "bar", length, BARS_IN_STORE) for length in prices]
+    to_pay, spent, saw_list = 0, 0, []
+    for is_bought, rows in [(False, rack), (True, on_sale)]:
+        made = Counter()
+        for stock, bars, cuts in cutlist.longest_first(orders, rows, kerf):
+            row = rows[stock]
+            made.update({at: bars * count for at, count in cuts})
+            remainder = row.length - sum((orders[at].length + kerf) * count for at, count in cuts)
+            to_pay += bars * prices[row.length] if is_bought else 0
+            spent += bars * (worth(row.kind, row.length) - (remainder / 2 if remainder >= keep else 0))
+            pieces = Counter({piece_of(orders[at]): count for at, count in cuts})
+            saw_list.append((is_bought, row.kind, row.length, bars, pieces))
+        orders = [order._replace(quantity=order.quantity - made[at]) for at, order in enumerate(orders)]
+    short = sum(order.length * order.quantity for order in orders)
+    return Cost(short, to_pay, spent, sum(bars for *_, bars, _ in saw_list)), saw_list
 
 
 def piece_of(order):
@@ -129,13 +145,14 @@ def audit_choice(heading, bars, cost, old_cost, old_saw_list):
         return
 
     assert heading.cost == cost, (heading, cost)
+    when = " when buying" if cost.to_pay else ""
     if cost < old_cost:
         assert heading == (SEARCH, cost, OLD, old_cost), (heading, old_cost)
-        seen["the search wins"] += 1
+        seen["the search wins" + when] += 1
     else:
         assert (heading.planner, heading.rival) == (OLD, SEARCH) and heading.rival_cost >= cost, heading
-        assert [(bar.kind, bar.length, bar.bars, bar.pieces) for bar in bars] == old_saw_list
-        seen["a tie" if heading.rival_cost == cost else "the old module wins"] += 1
+        assert [(bar.is_bought, bar.kind, bar.length, bar.bars, bar.pieces) for bar in bars] == old_saw_list
+        seen[("a tie" if heading.rival_cost == cost else "the old module wins") + when] += 1
 
 
 def audit_turns(orders, made, short, headings):
@@ -152,12 +169,46 @@ def audit_turns(orders, made, short, headings):
             first_short[alike] = order
 
 
-def audit(orders, rack, kerf, keep):
-    write_sheets(orders, rack)
-    ran, again = run(kerf, keep), run(kerf, keep)
+def audit_purchases(bars, to_buy, short, unused, prices, kerf):
+    """`prices` has what may be bought, as {material: {length: price}}, and `unused` is a tally of the rack."""
+    lines, total, bought = [], 0, Counter()
+    for material in dict.fromkeys(bar.material for bar in bars):
+        its_bars = [bar for bar in bars if bar.material == material]
+        assert its_bars == sorted(its_bars, key=lambda bar: bar.is_bought)
+        longest_unused = max((length for name, _, length in unused if name == material), default=0)
+        for bar in its_bars:
+            if bar.is_bought:
+                assert bar.kind == "bar" and bar.length in prices[material], bar
+                assert sum((piece[1] + kerf) * n for piece, n in bar.pieces.items()) - kerf > longest_unused, bar
+                bought[material, bar.length] += bar.bars
+                seen["a bar is bought while the rack has another"] += longest_unused > 0
+
+        for length, price in sorted(prices[material].items(), reverse=True):
+            if count := bought[material, length]:
+                lines.append(f"  {material}: {count} x {length.normalize():f} at {price:.2f} = {count * price:.2f}")
+                total += count * price
+
+    assert to_buy == (lines + [f"  total {total:.2f}"] if lines else []), (to_buy, lines)
+    assert all(count <= BARS_IN_STORE for count in bought.values())
+    for material, length, _ in short:
+        for long_enough in (it for it in prices[material] if it >= length):
+            assert bought[material, long_enough] == BARS_IN_STORE, (material, length)
+            seen["the supplier runs out"] += 1
+
+
+def audit(orders, rack, kerf, keep, price_list=None, lacking=()):
+    """Returns each material's heading, bars, length short and updated rack. Only those in `lacking` may be bought."""
+    write_sheets(orders, rack, price_list or [])
+    options = [] if price_list is None else ["--buy", "prices.csv"]
+    prices = defaultdict(dict)
+    for material, length, price in price_list or []:
+        if material in lacking:
+            prices[material][length] = min(price, prices[material].get(length, price))
+
+    ran, again = run(kerf, keep, *options), run(kerf, keep, *options)
     assert (again.returncode, again.stdout, again.stderr) == (ran.returncode, ran.stdout, ran.stderr)
     assert ran.stderr == "", ran.stderr
-    headings, bars, short, updated = read_page(ran.stdout)
+    headings, bars, to_buy, short, updated = read_page(ran.stdout)
     assert ran.returncode == (1 if short else 0)
 
     made, taken, saved, ordered = Counter(), Counter(), Counter(), Counter()
@@ -169,7 +220,8 @@ def audit(orders, rack, kerf, keep):
         assert left >= -kerf and bar.remainder == max(left, 0), bar
         assert sum(p[1] * n for p, n in bar.pieces.items()) + bar.blade + bar.remainder == bar.length, bar
         assert (bar.fate == "save") == (bar.remainder >= keep), bar
-        taken[bar.material, bar.kind, bar.length] += bar.bars
+        if not bar.is_bought:
+            taken[bar.material, bar.kind, bar.length] += bar.bars
         if bar.fate == "save":
             saved[bar.material, "offcut", bar.remainder] += bar.bars
 
@@ -178,6 +230,7 @@ def audit(orders, rack, kerf, keep):
     assert made + short == ordered
     audit_turns(orders, made, short, headings)
     assert taken <= tally(rack)
+    audit_purchases(bars, to_buy, short, tally(rack) - taken, prices, kerf)
     assert tally(updated) == tally(rack) - taken + saved
     assert all(row.count > 0 for row in updated)
     alike = {}
@@ -190,13 +243,21 @@ def audit(orders, rack, kerf, keep):
         longest_left[material] = max(longest_left[material], length)
     assert all(length > longest_left[material] for material, length, _ in short)
 
+    outcomes = {}
     for material, (its_orders, its_rack) in cutlist.group_by_material(orders, rack).items():
         missing = sum(length * count for (name, length, _), count in short.items() if name == material)
-        before = sum(worth(row.kind, row.length) * row.count for row in its_rack)
-        after = sum(worth(row.kind, row.length) * row.count for row in updated if row.material == material)
         its_bars = [bar for bar in bars if bar.material == material]
-        cost = Cost(missing, before - after, sum(bar.bars for bar in its_bars))
-        audit_choice(headings.get(material), its_bars, cost, *old_plan(its_orders, its_rack, kerf, keep))
+        its_updated = [row for row in updated if row.material == material]
+        bought = [bar for bar in its_bars if bar.is_bought]
+        to_pay = sum(bar.bars * prices[material][bar.length] for bar in bought)
+        before = sum(worth(row.kind, row.length) * row.count for row in its_rack)
+        before += sum(bar.bars * bar.length for bar in bought)
+        after = sum(worth(row.kind, row.length) * row.count for row in its_updated)
+        cost = Cost(missing, to_pay, before - after, sum(bar.bars for bar in its_bars))
+        by_old = old_plan(its_orders, its_rack, prices[material], kerf, keep)
+        audit_choice(headings.get(material), its_bars, cost, *by_old)
+        outcomes[material] = headings.get(material), its_bars, missing, its_updated
+    return outcomes
 
 
 def random_job(rng, materials, order_rows, offcut_rows, most_pieces, most_bars):
@@ -242,26 +303,31 @@ def extreme_job(rng):
     return orders, rack, rng.choice([0, 3, length()]), length()
 
 
-rng = random.Random(1)
-for _ in range(60):
-    audit(*random_job(rng, 3, rng.randint(0, 20), rng.randint(0, 12), 6, 8))
+def main():
+    rng = random.Random(1)
+    for _ in range(60):
+        audit(*random_job(rng, 3, rng.randint(0, 20), rng.randint(0, 12), 6, 8))
 
-# Large jobs: the largest counts, many materials, and many rows of one with plenty of stock or too little.
-audit(*random_job(rng, 2, 200, 50, 10**9, 10**9))
-audit(*random_job(rng, 100, 2000, 1000, 10, 100))
-audit(*random_job(rng, 1, 5000, 1000, 10, 10**6))
-audit(*random_job(rng, 1, 5000, 1000, 10, 1000))
+    # Large jobs: the largest counts, many materials, and many rows of one with plenty of stock or too little.
+    audit(*random_job(rng, 2, 200, 50, 10**9, 10**9))
+    audit(*random_job(rng, 100, 2000, 1000, 10, 100))
+    audit(*random_job(rng, 1, 5000, 1000, 10, 10**6))
+    audit(*random_job(rng, 1, 5000, 1000, 10, 1000))
 
-for _ in range(40):
-    audit(*crowded_job(rng))
-    audit(*extreme_job(rng))
+    for _ in range(40):
+        audit(*crowded_job(rng))
+        audit(*extreme_job(rng))
 
-# A page that's lost mustn't pass for a finished job.
-if os.path.exists("/dev/full"):
-    with open("/dev/full", "w") as full:
-        lost = run(3, 300, full)
-    assert lost.returncode == 3 and lost.stderr.startswith("cutbars: the saw list is incomplete: "), lost
+    # A page that's lost mustn't pass for a finished job.
+    if os.path.exists("/dev/full"):
+        with open("/dev/full", "w") as full:
+            lost = run(3, 300, stdout=full)
+        assert lost.returncode == 3 and lost.stderr.startswith("cutbars: the saw list is incomplete: "), lost
 
-turns = [f"an order waits its turn under {planner}" for planner in (OLD, SEARCH)]
-for case in ["the search wins", "the old module wins", "a tie", *turns]:
-    assert seen[case], f"no job had this case: {case}"
+    turns = [f"an order waits its turn under {planner}" for planner in (OLD, SEARCH)]
+    for case in ["the search wins", "the old module wins", "a tie", *turns]:
+        assert seen[case], f"no job had this case: {case}"
+
+
+if __name__ == "__main__":
+    main()

@@ -31,7 +31,7 @@ FAULTS = [
 ]
 
 
-def run_with_fault(function, fault, materials):
+def run_with_fault(function, fault, materials, files=("orders.csv", "rack.csv")):
     """The old module's function runs the line `fault` if its first order is for one of the materials."""
     module.write_text(f"""{source}
 import os
@@ -41,7 +41,7 @@ def {function}(orders, *rest):
         {fault}
     return sound(orders, *rest)
 """)
-    return subprocess.run([program, "orders.csv", "rack.csv"], capture_output=True, encoding="utf-8")
+    return subprocess.run([program, *files], capture_output=True, encoding="utf-8")
 
 
 def test_the_searchs_plan_is_printed_if_python_is_killed():
@@ -83,6 +83,23 @@ def test_a_fault_in_planning_changes_only_that_materials_heading_and_is_reported
             assert warnings == [f"cutbars: the old module's plan for {name}" for name in materials], (fault, ran)
 
 
+def test_a_fault_in_either_part_of_a_purchase_is_reported_and_the_searchs_is_printed():
+    Path("scarce.csv").write_text("material,kind,length,count\nash,bar,900,1\nelm,bar,500,1\noak,bar,900,1\n")
+    Path("prices.csv").write_text("material,length,price\nelm,450,2\n")
+    files = ["orders.csv", "scarce.csv", "--buy", "prices.csv"]
+    sound = run_with_fault("longest_first", KILLED, [], files)
+    cost = "cost 950 from 2 bars, 2.00 to pay"
+    tie = f"by the old module: {cost} (the search: {cost})"
+    assert (sound.returncode, sound.stderr) == (0, "") and tie in sound.stdout, sound
+    page = sound.stdout.replace(tie, f"by the search: {cost} (the old module: rejected)")
+    for fault in FAULTS:
+        for length in [500, 450]:
+            ran = run_with_fault("longest_first", f"if rest[0][0].length == {length}: {fault}", ["elm"], files)
+            assert (ran.returncode, ran.stdout) == (0, page), (fault, ran)
+            [warning] = own_messages(ran)
+            assert warning.startswith("cutbars: the old module's plan for elm was rejected: "), (fault, ran)
+
+
 def test_a_fault_in_grouping_prints_nothing_and_is_reported():
     for fault in FAULTS:
         ran = run_with_fault("group_by_material", fault, ["ash"])
@@ -92,6 +109,7 @@ def test_a_fault_in_grouping_prints_nothing_and_is_reported():
 
 
 test_a_fault_in_planning_changes_only_that_materials_heading_and_is_reported()
+test_a_fault_in_either_part_of_a_purchase_is_reported_and_the_searchs_is_printed()
 test_a_fault_in_grouping_prints_nothing_and_is_reported()
 test_the_warning_has_pythons_own_error()
 test_the_searchs_plan_is_printed_if_python_is_killed()
