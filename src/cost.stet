@@ -31,6 +31,18 @@ pub spec fn length_short(plan: Plan) -> Int {
   range_list(0, plan.short.size).sum(at => plan.short[at] * plan.group.orders[at].length.units)
 }
 
+pub proof fn fewer_short_is_less_length(a: Plan, b: Plan) {
+  require a.group == b.group
+  require every at, count in b.short { a.short[at] <= count }
+  claim length_short(a) <= length_short(b)
+
+  sum_le(
+    range_list(0, a.short.size),
+    at => a.short[at] * a.group.orders[at].length.units,
+    at => b.short[at] * b.group.orders[at].length.units,
+  )
+}
+
 // This is in cents.
 pub spec fn amount_due(plan: Plan) -> Int {
   plan.layouts.sum(layout => layout.pattern.bars * price_of_row(plan, layout.pattern.stock))

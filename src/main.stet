@@ -79,6 +79,13 @@ spec fn is_all_cut(choices: [Choice]) -> Bool {
   }
 }
 
+fn price_list_given(options: Options) -> List<Listing> {
+  claim if succeeds { is_price_list_given(result, options) }
+
+  file = options.buy else return []
+  read_sheet(file, sheets.read_price_list)
+}
+
 fn run(options: Options) -> Outcome {
   claim before io.write_stdout(_) { planning.plan_all returned _ }
 
@@ -99,12 +106,7 @@ fn run(options: Options) -> Outcome {
 
   orders = read_sheet(options.orders, sheets.read_orders)
   rack = read_sheet(options.rack, sheets.read_rack)
-  price_list: List<Listing> = if options.buy is some(file) {
-    read_sheet(file, sheets.read_price_list)
-  } else {
-    []
-  }
-
+  price_list = price_list_given(options)
   saw = Saw { kerf: options.kerf, keep: options.keep }
   choices = planning.plan_all(orders, rack, saw, price_list) catch e {
     fail Failure { outcome: :no_saw_list, message: "{e}" }

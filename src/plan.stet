@@ -205,9 +205,34 @@ pub fn Plan.still_short(self) -> List<Order> {
   List.filled_by(@short.size, at => Order { ..@group.orders[at], quantity: @short[at] })
 }
 
+// `plan` cuts just what `first` does, and then what `purchases` cut from the bars on sale.
+pub spec fn is_sequel(plan: Plan, first: Plan, purchases: [Pattern]) -> Bool {
+  plan.layouts.size == first.layouts.size + purchases.size
+    and (every at, layout in first.layouts { plan.layouts[at].pattern == layout.pattern })
+    and every at, purchase in purchases {
+      pattern = plan.layouts[first.layouts.size + at].pattern
+      pattern.stock == first.group.rack.size + purchase.stock
+        and pattern.bars == purchase.bars
+        and pattern.cuts == purchase.cuts
+    }
+}
+
 // Adds patterns for the pieces that are still short, whose rows are positions in `on_sale`.
 pub fn Plan.followed_by(self, purchases: [Pattern], on_sale: [Listing]) -> Plan {
-  claim if succeeds { is_for(result, @group, @saw, on_sale) }
+  claim if succeeds {
+    is_for(result, @group, @saw, on_sale) and is_sequel(result, self, purchases)
+  }
+
+  claim if succeeds {
+    every at, count in @short { result.short[at] <= count }
+  } by {
+    more_patterns_cut_more(@layouts, result.layouts)
+  }
+
+  // Purchases that could keep all of Plan's claims are never refused.
+  claim every sound: Plan {
+    if is_for(sound, @group, @saw, on_sale) and is_sequel(sound, self, purchases) { succeeds }
+  }
 
   var patterns = @layouts.map(layout => layout.pattern)
   for purchase in purchases {
@@ -304,7 +329,11 @@ fn could_take(cuts: [Cut], group: Group, unused: [Count], saw: Saw) -> Bool {
   claim result == not fits_none_unused(cuts, group, unused, saw)
 
   var needed = -saw.kerf.units
-  for cut in cuts {
+  for at, cut in cuts {
+    invariant needed
+      == pieces_length(cuts[..at], group.orders)
+        + (cuts[..at].sum(it => it.count) - 1) * saw.kerf.units
+
     needed += cut.count * (group.orders[cut.order].length.units + saw.kerf.units)
   }
 
@@ -319,6 +348,18 @@ proof fn first_cuts_need_less(cuts: [Cut], size: Int, orders: [Order], kerf: Int
   require 0 <= size <= cuts.size, kerf >= 0
   claim pieces_length(cuts[..size], orders) <= pieces_length(cuts, orders)
   claim cuts[..size].sum(cut => cut.count) * kerf <= cuts.sum(cut => cut.count) * kerf
+}
+
+proof fn more_patterns_cut_more(fewer: [Layout], more: [Layout]) {
+  require fewer.size <= more.size
+  require every at, layout in fewer { more[at].pattern == layout.pattern }
+  claim every order: Int { pieces_cut(fewer, order) <= pieces_cut(more, order) }
+
+  if more.size > fewer.size {
+    more_patterns_cut_more(fewer, more[..more.size - 1])
+  } else if more.size > 0 {
+    more_patterns_cut_more(fewer[..fewer.size - 1], more[..more.size - 1])
+  }
 }
 
 proof fn first_layouts_use_less(layouts: [Layout], at: Int) {

@@ -123,13 +123,16 @@ pub spec fn buys_no_worse_than_search(choice: Choice, from_rack: Plan) -> Bool {
   }
 }
 
+pub spec fn may_buy(from_rack: Plan, price_list: [Listing]) -> Bool {
+  (any listed in price_list { listed.material == from_rack.group.material })
+    and any count in from_rack.short { count > 0 }
+}
+
 // `from_rack` is what's chosen with no price list. That stands, unless it leaves a listed material
 // short.
 pub spec fn follows_from(choice: Choice, from_rack: Choice, price_list: [Listing]) -> Bool {
   (group, saw) = (from_rack.plan.group, from_rack.plan.saw)
-  is_listed = any listed in price_list { listed.material == group.material }
-  is_short = any count in from_rack.plan.short { count > 0 }
-  if is_listed and is_short {
+  if may_buy(from_rack.plan, price_list) {
     choice.plan.group == group
       and choice.plan.saw == saw
       and is_on_sale(choice.plan.on_sale, price_list, group.material)
@@ -202,15 +205,29 @@ fn plan_group(group: Group, saw: Saw, price_list: [Listing]) -> Choice {
   on_sale = supplier.bars_on_sale(price_list, group.material)
   if on_sale.is_empty() or not from_rack.plan.has_shortage() { return from_rack }
 
-  choose_purchase(
+  choice = choose_purchase(
     from_rack.plan,
     old_purchase(by_old, on_sale),
     search_purchase(from_rack.plan, on_sale),
   )
+
+  prove is_for(choice.plan, group, saw, on_sale)
+  prove is_no_worse_than_old(from_rack)
+  prove is_no_worse_than_search(from_rack)
+  prove buys_no_worse_than_search(choice, from_rack.plan)
+  prove buys_no_worse_than_old(choice)
+  prove price_list.has(on_sale[0]) and on_sale[0].material == group.material
+  prove may_buy(from_rack.plan, price_list)
+  prove follows_from(choice, from_rack, price_list)
+  choice
 }
 
 // The search starts from `from_rack`, but the old module's plan may leave more short than that.
 fn choose_purchase(from_rack: Plan, by_old: Attempt, by_search: Attempt) -> Choice {
+  claim if succeeds { is_chosen_from(result, by_old, by_search) }
+  claim if succeeds { length_short(result.plan) <= length_short(from_rack) }
+  proved require if by_search is :passed(plan) { length_short(plan) <= length_short(from_rack) }
+
   material = from_rack.group.material
   if (by_old, by_search) is (:passed(plan), :rejected(why))
       and Cost.of(plan).short > Cost.of(from_rack).short {
@@ -218,6 +235,17 @@ fn choose_purchase(from_rack: Plan, by_old: Attempt, by_search: Attempt) -> Choi
   }
 
   choose(material, by_old, by_search)
+}
+
+spec fn is_chosen_from(choice: Choice, by_old: Attempt, by_search: Attempt) -> Bool {
+  (if choice.planner == :search { by_search } else { by_old }) == :passed(choice.plan)
+    and gives_account(choice, :old_module, by_old)
+    and gives_account(choice, :search, by_search)
+}
+
+spec fn gives_account(choice: Choice, planner: Planner, attempt: Attempt) -> Bool {
+  :passed(plan) = attempt else return reports_rejection(choice, planner)
+  not is_cheaper(plan, choice.plan) and accounts_for(choice, planner, plan)
 }
 
 // On a tie, the workshop gets the plan that it's used to.
@@ -265,6 +293,10 @@ fn old_attempt(group: Group, saw: Saw) -> Attempt {
 }
 
 fn old_purchase(from_rack: Attempt, on_sale: [Listing]) -> Attempt {
+  claim if result is :passed(plan) {
+    from_rack is :passed(first) and is_for(plan, first.group, first.saw, on_sale)
+  }
+
   :passed(first) = from_rack else return from_rack
   rest = Group { ..first.group, orders: first.still_short(), rack: supplier.supply([], on_sale) }
   purchases = ask_old_module(rest, first.saw) catch why { return :rejected(why) }
@@ -278,5 +310,7 @@ fn search_attempt(group: Group, saw: Saw) -> Attempt {
 }
 
 fn search_purchase(from_rack: Plan, on_sale: [Listing]) -> Attempt {
+  claim if result is :passed(plan) { is_for(plan, from_rack.group, from_rack.saw, on_sale) }
+
   :passed(search.best_purchase(from_rack, on_sale) catch fault { return :rejected(:wrong(fault)) })
 }

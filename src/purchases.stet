@@ -1,7 +1,7 @@
 // The order for the supplier.
-import ./cost { amount_due }
+import ./cost { amount_due, price_of_row }
 import ./job { Listing }
-import ./plan { Plan, Positive, bars_taken }
+import ./plan { Layout, Plan, Positive, bars_taken }
 import ./planning { Choice }
 
 // One line of the order. Amounts are in cents.
@@ -27,7 +27,11 @@ pub fn for_plan(plan: Plan) -> List<Purchase> {
 
   var purchases = List<Purchase>()
   for at, bar in plan.on_sale {
+    invariant purchases.sum(purchase => purchase.amount)
+      == due_before(plan, plan.layouts, plan.group.rack.size + at)
+
     row = plan.group.rack.size + at
+    proof one_more_row(plan, plan.layouts, row)
     count = plan.supply[row].count - plan.unused[row]
     if count > 0 {
       purchases.push(Purchase { bar, count, amount: count * bar.price.units })
@@ -35,6 +39,22 @@ pub fn for_plan(plan: Plan) -> List<Purchase> {
   }
 
   purchases
+}
+
+// for_plan goes through the bars on sale by rows, and `amount_due` counts by layouts.
+spec fn due_before(plan: Plan, layouts: [Layout], row: Int) -> Int {
+  layouts.sum(layout => if layout.pattern.stock < row {
+    layout.pattern.bars * price_of_row(plan, layout.pattern.stock)
+  } else {
+    0
+  })
+}
+
+proof fn one_more_row(plan: Plan, layouts: [Layout], row: Int) {
+  claim due_before(plan, layouts, row + 1)
+    == due_before(plan, layouts, row) + bars_taken(layouts, row) * price_of_row(plan, row)
+
+  if layouts.size > 0 { one_more_row(plan, layouts[..layouts.size - 1], row) }
 }
 
 // The whole order may be too large for an Int.

@@ -41,7 +41,10 @@ pub fn best_purchase(from_rack: Plan, on_sale: [Listing]) -> Plan {
   var prices = Prices { densities, favors_saving: false, asking }
   rest = Group { ..group, orders: from_rack.still_short(), rack: [] }
   var best = from_rack.followed_by(round.propose(rest, saw, prices, on_sale).patterns, on_sale)
+  proof cost.fewer_short_is_less_length(best, from_rack)
   for rounds_run in 0..max_rounds {
+    invariant length_short(best) <= length_short(from_rack)
+
     if steps >= max_steps { break }
     if rounds_run > 0 { prices = draw_buying_prices(densities, asking, edit rng) }
     put_rack_only_pieces_first(edit prices.densities, on_sale)
