@@ -44,7 +44,8 @@ None.
 - On a tie, the old module's plan is printed. The same files and options always give the same page.
 - If one plan fails its check, or Python stops without giving one, that's reported on standard error
   and the other is printed, with the usual exit code. If neither can be used, or the grouping can't,
-  nothing is printed.
+  nothing is printed. When the search's plan for buying is rejected, the old module's can't be used if
+  it would break rule 8.
 - When stock runs out, no order has priority: the aim is to cut the most length. Orders of the same
   length and material are served from the top of the file down.
 - In the saw list, a material's bars from the rack come before those that are bought. TO BUY has its

@@ -259,7 +259,7 @@ fn try_bar(edit least: [(Int, Int)], set: Int, needed: [Int], length: Length, pr
   }
 }
 
-// README.md gives what this finds.
+// README.md's figures are from 5,000 jobs that were drawn like these.
 test "on small jobs it cuts all that can be cut, and pays the least there is" {
   var rng = random.new(each(0..4)), jobs = 0
   while jobs < 50 {
