@@ -1,7 +1,10 @@
 # Notes
 
 ## Open questions
-None.
+- When a material and length are listed twice and the cheaper row runs out, should the dearer row be
+  bought from? The ticket on `available` says to "buy at the lowest price, as today", which could mean
+  that the dearer row never counts. But then a piece could be short while a bar for it is still on
+  sale, against rule 4. So the program takes it as the lowest price at which there are bars left.
 
 ## Rules that must always hold
 1. For every bar, the pieces, blade losses and remainder add up exactly to its length.
@@ -17,6 +20,9 @@ None.
 8. A price list never leaves a material with more length short than it has without one.
 9. No bar is bought whose pieces would all fit one bar or offcut that's left unused in the rack.
 10. TO BUY lists exactly the bars that the saw list buys, and its sums are exact.
+11. No more bars are bought from a row of the price list than it has available.
+12. No bar is bought while one of the same material and length is still on sale for less.
+13. A price list without the column `available` gives the same page as before there was such a column.
 
 ## Other rules
 - The cheaper plan has less length short, then less to pay, then the lower cost, then fewer bars. In
@@ -36,8 +42,11 @@ None.
   A count may be 0. Columns with other names are ignored, even `Label` with a capital.
 - The price list is read by the same rules as the rack. A price is above 0 and at most 1,000,000, to
   at most two decimal places. A missing or bad list is bad input, even if nothing needs buying.
-- The supplier has 1,000,000,000 bars of each material and length on the list. If that's listed
-  twice, only the lowest price counts, and there are no more bars.
+- `available` is read as any other count is, but an empty cell or a missing column means 1,000,000,000.
+  A row that's sold out counts as if it weren't on the list.
+- Rows of one material and length are bought from in turn, the cheapest first, and at the same price,
+  the one with the most bars. Rows that would come after one with the full 1,000,000,000 aren't on
+  sale, which keeps rule 13.
 - When it buys, the old module's plan is its own plan for the rack, followed by its plan for the
   pieces still short, with the bars on sale as its rack. If either part is missing or wrong, the
   whole is rejected. The search plans the rack and the bars on sale together.
@@ -48,8 +57,10 @@ None.
   it would break rule 8.
 - When stock runs out, no order has priority: the aim is to cut the most length. Orders of the same
   length and material are served from the top of the file down.
-- In the saw list, a material's bars from the rack come before those that are bought. TO BUY has its
-  materials in the saw list's order, each with its longest bar first. Money has two decimal places.
+- In the saw list, a material's bars from the rack come before those that are bought. TO BUY has a
+  line for each row that's bought from, even if two have the same length and price. Its materials are
+  in the saw list's order, each with its longest bar first, and then its cheapest. Money has two
+  decimal places.
 - The updated rack joins rows that are alike, while their count stays within the limit, and leaves
   out empty rows. An offcut that isn't used stays in it, even if it's shorter than `--keep`. It has
   just its four columns, so any others, such as a bin number, are dropped.
