@@ -29,8 +29,11 @@ pub data Stock { material: Material, kind: Kind, length: Length, count: Count }
 pub type Money = Decimal(2)
 pub type Price = Money where 0 < it <= 1_000_000, "must be above 0 and at most 1000000"
 
-// One row of the price list: a full bar that's on sale, and the price of one.
-pub data Listing { material: Material, length: Length, price: Price }
+// How many bars the supplier has if the price list doesn't say.
+pub const plenty = 1_000_000_000
+
+// One row of the price list: a full bar, the price of one, and how many are on sale.
+pub data Listing { material: Material, length: Length, price: Price, available: Count = plenty }
 
 // `kerf` is the width of the blade's cut, and `keep` the shortest remainder that's worth saving.
 pub data Saw { kerf: LengthOrZero, keep: Length }
@@ -39,7 +42,6 @@ pub fn Saw.saves(self, remainder: Millimetres) -> Bool { remainder >= @keep }
 
 pub Order is csv.Csv
 pub Stock is csv.Csv
-pub Listing is csv.Csv
 
 // One material's orders and rows of the rack.
 pub data Group { material: Material, orders: List<Order>, rack: List<Stock> }

@@ -16,7 +16,8 @@ data Options {
   rack: cli.File,  // CSV with the columns material, kind (bar or offcut), length and count
   kerf: LengthOrZero = 3,  // the width of the blade's cut
   keep: Length = 300,  // the shortest remainder that's worth saving
-  // CSV with the columns material, length and price, to buy from if the rack runs out
+  // CSV with the columns material, length, price and, if you like, available (how many bars are on
+  // sale), to buy from if the rack runs out
   buy: cli.File?,
 }
 

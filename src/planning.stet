@@ -124,12 +124,13 @@ pub spec fn buys_no_worse_than_search(choice: Choice, from_rack: Plan) -> Bool {
 }
 
 pub spec fn may_buy(from_rack: Plan, price_list: [Listing]) -> Bool {
-  (any listed in price_list { listed.material == from_rack.group.material })
-    and any count in from_rack.short { count > 0 }
+  (any listed in price_list {
+    listed.material == from_rack.group.material and listed.available > 0
+  }) and any count in from_rack.short { count > 0 }
 }
 
-// `from_rack` is what's chosen with no price list. That stands, unless it leaves a listed material
-// short.
+// `from_rack` is what's chosen with no price list. That stands, unless it leaves a material short
+// that's on sale.
 pub spec fn follows_from(choice: Choice, from_rack: Choice, price_list: [Listing]) -> Bool {
   (group, saw) = (from_rack.plan.group, from_rack.plan.saw)
   if may_buy(from_rack.plan, price_list) {

@@ -17,8 +17,8 @@ pub fn offcuts(length: Length, count: Count) -> Stock {
   Stock { material: "oak", kind: :offcut, length, count }
 }
 
-pub fn listing(length: Length, price: Price) -> Listing {
-  Listing { material: "oak", length, price }
+pub fn listing(length: Length, price: Price, available: Count = 1_000_000_000) -> Listing {
+  Listing { material: "oak", length, price, available }
 }
 
 pub fn oak(orders: [Order], rack: [Stock]) -> Group { Group { material: "oak", orders, rack } }

@@ -77,3 +77,19 @@ test "a price is refused, and not rounded, if it's out of range or can't be held
     ..,
   }
 }
+
+fn available_in(sheet: Str) -> List<Int> { read_price_list(sheet).map(row => row.available) }
+
+test "a row has 1,000,000,000 bars available, unless it says otherwise" {
+  expect available_in("material,length,price\noak,1,1\n") == [1_000_000_000]
+  rows = "oak,1,1,0\noak,1,1, 7 \noak,1,1,\noak,1,1, \noak,1,1,1000000000\n"
+  expect available_in("material,length,price,available\n{rows}")
+    == [0, 7, 1_000_000_000, 1_000_000_000, 1_000_000_000]
+}
+
+test "what's available has to be a whole number from 0 to 1,000,000,000" {
+  cell = each("-1", "2.5", "1000000001", "99999999999999999999", "lots", "none", "-")
+  expect read_price_list(
+    "material,length,price,available\noak,1,1,{cell}\n"
+  ) fails csv.RecordError { column: "available", line: 2, .. }
+}

@@ -10,3 +10,8 @@ test "only the material's own rows count" {
   expect bars_on_sale(price_list, "oak") == [listing(3000, 9)]
   expect bars_on_sale(price_list, "ash").is_empty()
 }
+
+test "a row that's sold out doesn't count, even if it's the cheapest" {
+  price_list = [listing(3000, 1, 0), listing(3000, 9, 2), listing(5200, 30, 0)]
+  expect bars_on_sale(price_list, "oak") == [listing(3000, 9, 2)]
+}
