@@ -512,6 +512,34 @@ test "a length that's listed twice is bought at its lowest price" with scenarios
   })
 }
 
+test "when the cheaper row of a length runs out, the dearer is bought from" with scenarios {
+  prices = "material,length,price,available\ntube,3000,15,10\ntube,3000,13.95,2\n"
+  page = """
+    SAW LIST
+
+    tube
+      Planned by the old module: cost 9000 from 3 bars, 42.90 to pay (the search: cost 9000 from 3 bars, 42.90 to pay)
+      Buy 2 bars of 3000, and cut each into:
+        1 x 2800  arm
+        blade 3, scrap 197
+      Buy 1 bar of 3000, and cut into:
+        1 x 2800  arm
+        blade 3, scrap 197
+
+    TO BUY
+      tube: 2 x 3000 at 13.95 = 27.90
+      tube: 1 x 3000 at 15.00 = 15.00
+      total 42.90
+
+    UPDATED RACK
+    material,kind,length,count
+
+    """
+  with_price_list("tube,2800,3,arm\n", "", prices, () => {
+    expect run_command("orders rack --buy prices") == CommandResult { stdout: page }
+  })
+}
+
 test "a bad number of bars available is bad input, even if nothing needs buying" with scenarios {
   rack = each("steel,bar,6000,1\n", "")
   (cell, why) = each(("-1", "must be from 0 to 1000000000"), ("2.5", "must be a whole number"))

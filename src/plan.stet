@@ -24,6 +24,7 @@ pub table Fault     | message: Str {
   uncut_bar         | "it takes a bar and cuts nothing from it"
   needless_shortage | "it leaves out a piece that could be cut"
   needless_purchase | "it buys a bar for pieces that fit one in the rack"
+  needless_expense  | "it buys a bar that's still on sale for less"
 }
 
 // `supply` has the group's rack and then the bars on sale, so a pattern buys its bars if its row is
@@ -57,6 +58,8 @@ pub type Plan {
     layout.pattern.stock < @group.rack.size
       or fits_none_unused(layout.pattern.cuts, @group, @unused, @saw)
   }
+  // No bar is bought while one of the same length is still on sale for less.
+  claim buys_cheapest_first(@on_sale, @unused[@group.rack.size..])
 
 // The blade takes its whole width after every piece, unless it runs off the end of the bar after
 // the last one. Lengths in claims are in hundredths of a millimetre.
@@ -116,6 +119,15 @@ pub spec fn is_out_of_stock(
 pub spec fn fits_none_unused(cuts: [Cut], group: Group, unused: [Count], saw: Saw) -> Bool {
   needed = pieces_length(cuts, group.orders) + (cuts.sum(cut => cut.count) - 1) * saw.kerf.units
   every row, stock in group.rack { unused.get(row) == 0 or stock.length.units < needed }
+}
+
+// `unsold` has what's left of each row that's on sale.
+pub spec fn buys_cheapest_first(on_sale: [Listing], unsold: [Count]) -> Bool {
+  every at, bar in on_sale {
+    unsold.get(at) == bar.available or every row, other in on_sale {
+      other.length != bar.length or other.price >= bar.price or unsold.get(row) == 0
+    }
+  }
 }
 
 pub spec fn is_for(plan: Plan, group: Group, saw: Saw, on_sale: [Listing]) -> Bool {
@@ -191,6 +203,8 @@ pub fn Plan.checked(group: Group, saw: Saw, patterns: [Pattern], on_sale: [Listi
     if layout.pattern.stock < group.rack.size { continue }
     if could_take(layout.pattern.cuts, group, unused, saw) { fail Fault.needless_purchase }
   }
+
+  if could_pay_less(on_sale, unused[group.rack.size..]) { fail Fault.needless_expense }
 
   Plan { group, saw, on_sale, supply, layouts, short, unused }
 }
@@ -339,6 +353,21 @@ fn could_take(cuts: [Cut], group: Group, unused: [Count], saw: Saw) -> Bool {
 
   for row, stock in group.rack {
     if unused[row] > 0 and stock.length.units >= needed { return true }
+  }
+
+  false
+}
+
+// Whether a bar that's bought is still on sale for less.
+fn could_pay_less(on_sale: [Listing], unsold: [Count]) -> Bool {
+  require unsold.size == on_sale.size
+  claim result == not buys_cheapest_first(on_sale, unsold)
+
+  for at, bar in on_sale {
+    if unsold[at] == bar.available { continue }
+    for row, other in on_sale {
+      if other.length == bar.length and other.price < bar.price and unsold[row] > 0 { return true }
+    }
   }
 
   false

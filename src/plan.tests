@@ -70,6 +70,17 @@ test "each kind of wrong purchase is refused" {
   ) fails Fault.unknown_stock
 }
 
+test "a row is bought from only while it has bars, and a cheaper one of its length has none" {
+  group = oak([order(900, 3)], [])
+  on_sale = [listing(1000, 5, 2), listing(1000, 6, 4)]
+  (two_cheap, one_dear) = (pattern(0, 2, [(0, 1)]), pattern(1, 1, [(0, 1)]))
+  (all_cheap, all_dear) = (pattern(0, 3, [(0, 1)]), pattern(1, 3, [(0, 1)]))
+  expect Plan.checked(group, usual_saw, [two_cheap, one_dear], on_sale).unused == [0, 3]
+  expect Plan.checked(group, usual_saw, [all_cheap], on_sale) fails Fault.too_many_bars
+  expect Plan.checked(group, usual_saw, [all_dear], on_sale) fails Fault.needless_expense
+  expect Plan.checked(group, usual_saw, [two_cheap], on_sale) fails Fault.needless_shortage
+}
+
 test "a plan can be followed by purchases for what's still short, but by no more from the rack" {
   group = oak([order(900, 3), order(2000, 1)], [bars(1000, 1)])
   plan = Plan.checked(group, usual_saw, [pattern(0, 1, [(0, 1)])])

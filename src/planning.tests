@@ -105,6 +105,14 @@ test "a price list matters only when pieces are short, and never leaves more sho
   expect Cost.of(choice.plan).short <= Cost.of(without.plan).short
 }
 
+test "both planners' purchases pass the check when many rows share two lengths" (
+  job: SmallJob,
+  prices: SmallPrices,
+) {
+  rows = prices.rows.map(((tens, price, few)) => (Tens(tens % 2 * 7 + 7), price, few))
+  expect plan_group(job.group(), job.saw(), SmallPrices { rows }.price_list()).rival is :beaten(_)
+}
+
 test "if either of the old module's answers is missing or wrong, the search's purchase is used" {
   sound_answers = each(0, 1)
   if sound_answers == 1 {

@@ -55,6 +55,7 @@ pub fn propose(group: Group, saw: Saw, prices: Prices, on_sale: [Listing] = []) 
     offer = offers[row] else panic("the best row has an offer")
     if round.can_cut(row, offer.fill) {
       patterns.push(round.cut(row, offer.fill))
+      if round.is_second_choice(row + 1) { offers[row + 1] = round.offer(row + 1) }
     } else {
       offers[row] = round.offer(row)
     }
@@ -122,8 +123,14 @@ fn Round.new(group: Group, saw: Saw, prices: Prices, on_sale: [Listing]) -> Roun
   }
 }
 
+// Whether this row and the one before it have the same length on sale. That one is no dearer, so
+// this one makes no offer until that's sold out.
+fn Round.is_second_choice(self, row: Int) -> Bool {
+  @group.rack.size < row < @supply.size and @supply[row - 1].length == @supply[row].length
+}
+
 fn Round.offer(edit self, row: Size) -> Offer? {
-  if @held[row] == 0 { return none }
+  if @held[row] == 0 or (@is_second_choice(row) and @held[row - 1] > 0) { return none }
   stock = @supply[row]
 
   // Every item has a kerf in its size, but the last piece needs none, so the bar gets one extra.

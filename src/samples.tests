@@ -50,11 +50,14 @@ pub fn SmallJob.saw(self) -> Saw {
   Saw { kerf: Millimetres.units(@kerf * 250), keep: Millimetres(@keep * 5) }
 }
 
-// Each row is a length and a price. Some pieces of a SmallJob are too long for the shorter bars.
-pub data SmallPrices { rows: List<(Tens, Tens)> }
+// Each row is a length, a price and perhaps how many are available. Some pieces of a SmallJob are
+// too long for the shorter bars.
+pub data SmallPrices { rows: List<(Tens, Tens, Few?)> }
 
 pub fn SmallPrices.price_list(self) -> List<Listing> {
-  @rows.map(((tens, price)) => listing(Millimetres(tens * 15), Money(price)))
+  @rows.map(
+    ((tens, price, few)) => listing(Millimetres(tens * 15), Money(price), few else job.plenty)
+  )
 }
 
 pub fn SmallPrices.on_sale(self) -> List<Listing> { supplier.bars_on_sale(@price_list(), "oak") }
