@@ -230,10 +230,20 @@ fn least_to_pay(pieces: [Int], rack: [Stock], price_list: [Listing]) -> (Int, In
     needed.append(needed.map(length => length + piece + 300))
   }
 
-  // A bar on sale may be used again for the rest of a set, so it takes the smaller sets first.
   for bar in price_list {
-    for set in 0..least.size {
-      try_bar(edit least, set, needed, bar.length, bar.price.units)
+    if bar.available >= pieces.size {
+      // It may be used again for the rest of a set, so it takes the smaller sets first.
+      for set in 0..least.size {
+        try_bar(edit least, set, needed, bar.length, bar.price.units)
+      }
+
+      continue
+    }
+
+    for _ in 0..bar.available {
+      for set in reverse 0..least.size {
+        try_bar(edit least, set, needed, bar.length, bar.price.units)
+      }
     }
   }
 
@@ -259,24 +269,43 @@ fn try_bar(edit least: [(Int, Int)], set: Int, needed: [Int], length: Length, pr
   }
 }
 
-// README.md's figures are from 5,000 jobs that were drawn like these.
-test "on small jobs it cuts all that can be cut, and pays the least there is" {
-  var rng = random.new(each(0..4)), jobs = 0
-  while jobs < 50 {
+// Draws a small job that the rack leaves short. Returns the search's length short and amount to
+// pay, and then the least there are.
+fn drawn_purchase(edit rng: random.Rng, is_scarce: Bool) -> ((Int, Int), (Int, Int)) {
+  loop {
     var orders = List<Order>(), rack = List<Stock>(), price_list = List<Listing>()
     for _ in 0..rng.between(5, 10) { orders.push(order(Millimetres(rng.between(300, 4000)), 1)) }
     for _ in 0..rng.between(0, 3) { rack.push(offcuts(Millimetres(rng.between(500, 5500)), 1)) }
     rack.push(bars(6000, rng.between(0, 1)))
     for _ in 0..rng.between(1, 3) {
       length = rng.between(6, 14) * 500
-      price_list.push(listing(Millimetres(length), Money.units(length * rng.between(30, 50) / 100)))
+      price = Money.units(length * rng.between(30, 50) / 100)
+      is_limited = is_scarce and (price_list.is_empty() or rng.chance(0.6))
+      available = if is_limited { rng.between(1, 3) } else { job.plenty }
+      price_list.push(listing(Millimetres(length), price, available))
     }
 
     from_rack = best_plan(oak(orders, rack), usual_saw)
     if not from_rack.has_shortage() { continue }
-    jobs += 1
     found = Cost.of(best_purchase(from_rack, supplier.bars_on_sale(price_list, "oak")))
-    (short, to_pay) = least_to_pay(orders.map(it => it.length.units), rack, price_list)
-    expect found.short == short and found.to_pay == to_pay
+    least = least_to_pay(orders.map(it => it.length.units), rack, price_list)
+    return ((Int(found.short), Int(found.to_pay)), least)
+  }
+}
+
+// README.md's figures are from 5,000 jobs that were drawn like these.
+test "on small jobs it cuts all that can be cut, and pays the least there is" {
+  var rng = random.new(each(0..4))
+  for _ in 0..50 {
+    (found, least) = drawn_purchase(edit rng, is_scarce: false)
+    expect found == least
+  }
+}
+
+test "it does so too when the supplier has only a few bars" {
+  var rng = random.new(each(0..4))
+  for _ in 0..50 {
+    (found, least) = drawn_purchase(edit rng, is_scarce: true)
+    expect found == least
   }
 }
