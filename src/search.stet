@@ -4,7 +4,7 @@
 // sequential value correction.
 import random
 import ./cost { Cost, length_short }
-import ./job { Group, Length, Listing, Saw }
+import ./job { Group, Length, Listing, Millimetres, Saw, plenty }
 import ./plan { Fault, Plan, is_for }
 import ./round { Prices }
 
@@ -47,7 +47,10 @@ pub fn best_purchase(from_rack: Plan, on_sale: [Listing]) -> Plan {
 
     if steps >= max_steps { break }
     if rounds_run > 0 { prices = draw_buying_prices(densities, asking, edit rng) }
-    put_rack_only_pieces_first(edit prices.densities, on_sale)
+
+    // Every other round treats the few bars of a row that has run out as it does the rack's.
+    reach = longest_to_rely_on(best, spares_scarce: rounds_run % 2 == 1)
+    put_longer_pieces_first(edit prices.densities, reach)
 
     // Prices can be so far apart that a piece's value is lost in rounding, and then even a packed
     // bar may have room for it. Such a round has no plan to offer.
@@ -101,7 +104,7 @@ fn checked_round(
 const length_exponent = 0.02
 const short_premium = 1.5
 const jitter = 0.04
-const rack_only_premium = 1000.0
+const out_of_reach_premium = 1000.0
 
 const bar_density = F64(cost.worth_per_hundredth(:bar))
 
@@ -142,11 +145,22 @@ fn draw_buying_prices(densities: Map<Length, F64>, asking: [F64], edit rng: rand
   prices
 }
 
-// No price is worth a piece, so one that's too long for any bar on sale outbids all that aren't.
-fn put_rack_only_pieces_first(edit densities: Map<Length, F64>, on_sale: [Listing]) {
-  premium = rack_only_premium * (densities.values().max() else return) / bar_density
+// The longest bar on sale. With `spares_scarce`, a row doesn't count if the price list limits it
+// and the plan buys all that it has.
+fn longest_to_rely_on(plan: Plan, spares_scarce: Bool) -> Millimetres {
+  for at, bar in plan.on_sale {
+    is_scarce = bar.available < plenty and plan.unused[plan.group.rack.size + at] == 0
+    if not (spares_scarce and is_scarce) { return bar.length }
+  }
+
+  0
+}
+
+// No price is worth a piece, so one that's too long for the bars on sale outbids all that aren't.
+fn put_longer_pieces_first(edit densities: Map<Length, F64>, reach: Millimetres) {
+  premium = out_of_reach_premium * (densities.values().max() else return) / bar_density
   for length in densities.keys() {
-    if on_sale.all(bar => bar.length < length) { densities[length] *= premium }
+    if length > reach { densities[length] *= premium }
   }
 }
 

@@ -183,6 +183,11 @@ test "the rack is kept for a piece that's too long for any bar on sale, at any p
   expect purchase_for([order(3500, 2), order(4000, 1)], [bars(7003, 1)], on_sale).short == [0, 0]
 }
 
+test "the few long bars on sale are kept for the pieces that need them, at any price" {
+  on_sale = [listing(6000, each(0.01, 1_000_000), 4), listing(3000, 13)]
+  expect purchase_for([order(2990, 8), order(3100, 4)], [], on_sale).short == [0, 0]
+}
+
 test "one longer bar is bought in place of two that are better value" {
   plan = purchase_for([order(1000, 4)], [], [listing(4200, 15), listing(3006, 10)])
   expect Cost.of(plan).to_pay == 1500
