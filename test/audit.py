@@ -21,13 +21,14 @@ import cutlist
 
 Order = namedtuple("Order", "material length quantity label")
 Listing = namedtuple("Listing", "material length price")
+Quote = namedtuple("Quote", "material length price available")  # `available` may be "".
 Bar = namedtuple("Bar", "material is_bought kind length bars pieces blade fate remainder")
 Cost = namedtuple("Cost", "short to_pay spent bars")  # These compare as README.md says that plans do.
 Heading = namedtuple("Heading", "planner cost rival rival_cost")
 
 OLD, SEARCH = "the old module", "the search"
 COST = r"cost (\S+) from (\d+) (bars?)(?:, (\d+\.\d\d) to pay)?(?:, (\S+) short)?"
-BARS_IN_STORE = 10**9
+PLENTY = 10**9
 
 # Counts the cases that a check needs in order to mean anything, so that the jobs can't drift away from them.
 seen = Counter()
@@ -40,7 +41,8 @@ class Row(namedtuple("Row", "material kind length count")):
 
 def write_sheets(orders, rack, price_list):
     """Writes the files as people do: columns in any order, one that isn't ours, and stray spaces."""
-    for name, kind, rows in [("orders.csv", Order, orders), ("rack.csv", Row, rack), ("prices.csv", Listing, price_list)]:
+    listed = type(price_list[0]) if price_list else Listing
+    for name, kind, rows in [("orders.csv", Order, orders), ("rack.csv", Row, rack), ("prices.csv", listed, price_list)]:
         columns = mess.sample([*kind._fields, "note"], len(kind._fields) + 1)
         with open(name, "w", newline="", encoding="utf-8") as file:
             sheet = csv.writer(file, lineterminator=mess.choice(["\n", "\r\n"]))
@@ -111,12 +113,25 @@ def worth(kind, length):
     return length / 2 if kind == "offcut" else length
 
 
-def old_plan(orders, rack, prices, kerf, keep):
+def quotes_on_sale(price_list, lacking):
+    """Returns {material: its rows that may be bought from}, in the order of TO BUY."""
+    quotes = [Quote(*row[:3], PLENTY) if getattr(row, "available", "") == "" else row for row in price_list]
+    on_sale, plentiful = defaultdict(list), set()
+    for quote in sorted(quotes, key=lambda it: (-it.length, it.price, -it.available)):
+        if quote.material in lacking and quote[:2] not in plentiful:
+            seen["a row is sold out"] += quote.available == 0
+            on_sale[quote.material].append(quote)
+            if quote.available == PLENTY:
+                plentiful.add(quote[:2])
+    return on_sale
+
+
+def old_plan(orders, rack, quotes, kerf, keep):
     """Returns the old module's cost, and its saw list as (is_bought, kind, length, bars, pieces) for each pattern.
 
-    `prices` has the price of each length that may be bought.
+    `quotes` has the rows that may be bought from.
     """
-    on_sale = [Row("", "bar", length, BARS_IN_STORE) for length in prices]
+    on_sale = [Row("", "bar", quote.length, quote.available) for quote in quotes]
     to_pay, spent, saw_list = 0, 0, []
     for is_bought, rows in [(False, rack), (True, on_sale)]:
         made = Counter()
@@ -124,7 +139,7 @@ def old_plan(orders, rack, prices, kerf, keep):
             row = rows[stock]
             made.update({at: bars * count for at, count in cuts})
             remainder = row.length - sum((orders[at].length + kerf) * count for at, count in cuts)
-            to_pay += bars * prices[row.length] if is_bought else 0
+            to_pay += bars * quotes[stock].price if is_bought else 0
             spent += bars * (worth(row.kind, row.length) - (remainder / 2 if remainder >= keep else 0))
             pieces = Counter({piece_of(orders[at]): count for at, count in cuts})
             saw_list.append((is_bought, row.kind, row.length, bars, pieces))
@@ -169,41 +184,46 @@ def audit_turns(orders, made, short, headings):
             first_short[alike] = order
 
 
-def audit_purchases(bars, to_buy, short, unused, prices, kerf):
-    """`prices` has what may be bought, as {material: {length: price}}, and `unused` is a tally of the rack."""
-    lines, total, bought = [], 0, Counter()
-    for material in dict.fromkeys(bar.material for bar in bars):
+def audit_purchases(bars, to_buy, short, unused, on_sale, kerf):
+    """Returns what there is to pay for each material. `unused` is a tally of the rack."""
+    lines, to_pay, longest_unsold = [], Counter(), Counter()
+    for material in dict.fromkeys([*(bar.material for bar in bars), *on_sale]):
+        to_order = Counter()
         its_bars = [bar for bar in bars if bar.material == material]
         assert its_bars == sorted(its_bars, key=lambda bar: bar.is_bought)
         longest_unused = max((length for name, _, length in unused if name == material), default=0)
         for bar in its_bars:
             if bar.is_bought:
-                assert bar.kind == "bar" and bar.length in prices[material], bar
+                assert bar.kind == "bar", bar
                 assert sum((piece[1] + kerf) * n for piece, n in bar.pieces.items()) - kerf > longest_unused, bar
-                bought[material, bar.length] += bar.bars
+                to_order[bar.length] += bar.bars
                 seen["a bar is bought while the rack has another"] += longest_unused > 0
 
-        for length, price in sorted(prices[material].items(), reverse=True):
-            if count := bought[material, length]:
+        # The saw list gives only lengths, so each has to be made up from its rows, the cheapest first.
+        for _, length, price, available in on_sale[material]:
+            if count := min(to_order[length], available):
                 lines.append(f"  {material}: {count} x {length.normalize():f} at {price:.2f} = {count * price:.2f}")
-                total += count * price
+                to_pay[material] += count * price
+                to_order[length] -= count
+                seen["a length is bought from two rows"] += to_order[length] > 0
+            if count < available:
+                longest_unsold[material] = max(longest_unsold[material], length)
+        assert not +to_order, (material, to_order)
 
-    assert to_buy == (lines + [f"  total {total:.2f}"] if lines else []), (to_buy, lines)
-    assert all(count <= BARS_IN_STORE for count in bought.values())
+    assert to_buy == (lines + [f"  total {to_pay.total():.2f}"] if lines else []), (to_buy, lines)
     for material, length, _ in short:
-        for long_enough in (it for it in prices[material] if it >= length):
-            assert bought[material, long_enough] == BARS_IN_STORE, (material, length)
-            seen["the supplier runs out"] += 1
+        assert length > longest_unsold[material], (material, length)
+        for quote in on_sale[material]:
+            if quote.length >= length and quote.available:
+                seen["the supplier runs out" if quote.available == PLENTY else "a limit leaves a piece short"] += 1
+    return to_pay
 
 
 def audit(orders, rack, kerf, keep, price_list=None, lacking=()):
     """Returns each material's heading, bars, length short and updated rack. Only those in `lacking` may be bought."""
     write_sheets(orders, rack, price_list or [])
     options = [] if price_list is None else ["--buy", "prices.csv"]
-    prices = defaultdict(dict)
-    for material, length, price in price_list or []:
-        if material in lacking:
-            prices[material][length] = min(price, prices[material].get(length, price))
+    on_sale = quotes_on_sale(price_list or [], lacking)
 
     ran, again = run(kerf, keep, *options), run(kerf, keep, *options)
     assert (again.returncode, again.stdout, again.stderr) == (ran.returncode, ran.stdout, ran.stderr)
@@ -230,7 +250,7 @@ def audit(orders, rack, kerf, keep, price_list=None, lacking=()):
     assert made + short == ordered
     audit_turns(orders, made, short, headings)
     assert taken <= tally(rack)
-    audit_purchases(bars, to_buy, short, tally(rack) - taken, prices, kerf)
+    to_pay = audit_purchases(bars, to_buy, short, tally(rack) - taken, on_sale, kerf)
     assert tally(updated) == tally(rack) - taken + saved
     assert all(row.count > 0 for row in updated)
     alike = {}
@@ -249,12 +269,11 @@ def audit(orders, rack, kerf, keep, price_list=None, lacking=()):
         its_bars = [bar for bar in bars if bar.material == material]
         its_updated = [row for row in updated if row.material == material]
         bought = [bar for bar in its_bars if bar.is_bought]
-        to_pay = sum(bar.bars * prices[material][bar.length] for bar in bought)
         before = sum(worth(row.kind, row.length) * row.count for row in its_rack)
         before += sum(bar.bars * bar.length for bar in bought)
         after = sum(worth(row.kind, row.length) * row.count for row in its_updated)
-        cost = Cost(missing, to_pay, before - after, sum(bar.bars for bar in its_bars))
-        by_old = old_plan(its_orders, its_rack, prices[material], kerf, keep)
+        cost = Cost(missing, to_pay[material], before - after, sum(bar.bars for bar in its_bars))
+        by_old = old_plan(its_orders, its_rack, on_sale[material], kerf, keep)
         audit_choice(headings.get(material), its_bars, cost, *by_old)
         outcomes[material] = headings.get(material), its_bars, missing, its_updated
     return outcomes
