@@ -184,8 +184,11 @@ test "the rack is kept for a piece that's too long for any bar on sale, at any p
 }
 
 test "the few long bars on sale are kept for the pieces that need them, at any price" {
-  on_sale = [listing(6000, each(0.01, 1_000_000), 4), listing(3000, 13)]
+  on_sale = [listing(6000, each(0.01, 5, 1_000_000), 4), listing(3000, 13)]
   expect purchase_for([order(2990, 8), order(3100, 4)], [], on_sale).short == [0, 0]
+
+  mixed = [order(1900, 8), order(2200, 5), order(4500, 4)]
+  expect purchase_for(mixed, [], on_sale).short == [0, 0, 0]
 }
 
 test "one longer bar is bought in place of two that are better value" {
