@@ -25,6 +25,9 @@ pub fn for_plan(plan: Plan) -> List<Purchase> {
   claim is_order_for(result, plan)
   claim result.sum(purchase => purchase.amount) == amount_due(plan)
 
+  // No line asks the supplier for more bars than its row has.
+  claim every purchase in result { purchase.count <= purchase.bar.available }
+
   var purchases = List<Purchase>()
   for at, bar in plan.on_sale {
     invariant purchases.sum(purchase => purchase.amount)

@@ -37,21 +37,43 @@ pub spec fn is_in_order(on_sale: [Listing]) -> Bool {
   }
 }
 
+pub spec fn sets_no_limits(rows: [Listing]) -> Bool {
+  every row in rows { row.available == 1_000_000_000 }
+}
+
+pub spec fn has_each_length_once(on_sale: [Listing]) -> Bool {
+  every i in 0..on_sale.size {
+    every j in 0..i { on_sale[j].length > on_sale[i].length }
+  }
+}
+
 pub fn bars_on_sale(price_list: [Listing], material: Material) -> List<Listing> {
   claim is_on_sale(result, price_list, material)
-
-  // A list that sets no limits has each length on sale just once.
-  claim if every listed in price_list { listed.available == 1_000_000_000 } {
-    every i in 0..result.size {
-      every j in 0..i { result[j].length > result[i].length }
-    }
-  }
+  claim if sets_no_limits(price_list) { has_each_length_once(result) }
 
   var in_stock = price_list.filter(listed => listed.material == material and listed.available > 0)
   in_stock.sort_by(bar => (-bar.length.units, bar.price.units, -bar.available))
+  prove every row: Listing {
+    if row.material == material and row.available > 0 {
+      times_listed(in_stock, row) == times_listed(price_list, row)
+    }
+  }
+
+  without_superseded(in_stock)
+}
+
+// Leaves out the rows of a length that come after one with plenty.
+fn without_superseded(rows: [Listing]) -> List<Listing> {
+  proved require is_in_order(rows)
+  claim is_kept_from(result, rows) and is_in_order(result)
+  claim if sets_no_limits(rows) { has_each_length_once(result) }
 
   var on_sale = List<Listing>()
-  for bar in in_stock {
+  for at, bar in rows {
+    invariant is_kept_from(on_sale, rows[..at])
+    invariant is_in_order(on_sale)
+    invariant if sets_no_limits(rows) { has_each_length_once(on_sale) }
+
     if on_sale.last() is some(last) and last.length == bar.length and last.available == plenty {
       continue
     }
@@ -60,6 +82,13 @@ pub fn bars_on_sale(price_list: [Listing], material: Material) -> List<Listing> 
   }
 
   on_sale
+}
+
+spec fn is_kept_from(kept: [Listing], rows: [Listing]) -> Bool {
+  (every bar in kept { rows.has(bar) }) and every row: Listing {
+    times_listed(kept, row) == times_listed(rows, row)
+      or (times_listed(kept, row) < times_listed(rows, row) and is_superseded(row, kept))
+  }
 }
 
 // `rows` has the rack's rows, and then a row of full bars for each bar on sale.
