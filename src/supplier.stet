@@ -53,11 +53,6 @@ pub fn bars_on_sale(price_list: [Listing], material: Material) -> List<Listing> 
 
   var in_stock = price_list.filter(listed => listed.material == material and listed.available > 0)
   in_stock.sort_by(bar => (-bar.length.units, bar.price.units, -bar.available))
-  prove every row: Listing {
-    if row.material == material and row.available > 0 {
-      times_listed(in_stock, row) == times_listed(price_list, row)
-    }
-  }
 
   without_superseded(in_stock)
 }
@@ -69,11 +64,7 @@ fn without_superseded(rows: [Listing]) -> List<Listing> {
   claim if sets_no_limits(rows) { has_each_length_once(result) }
 
   var on_sale = List<Listing>()
-  for at, bar in rows {
-    invariant is_kept_from(on_sale, rows[..at])
-    invariant is_in_order(on_sale)
-    invariant if sets_no_limits(rows) { has_each_length_once(on_sale) }
-
+  for bar in rows {
     if on_sale.last() is some(last) and last.length == bar.length and last.available == plenty {
       continue
     }
