@@ -301,7 +301,7 @@ fn drawn_purchase(edit rng: random.Rng, is_scarce: Bool) -> ((Int, Int), (Int, I
   }
 }
 
-// README.md's figures are from 5,000 jobs that were drawn like these.
+// README.md's figures are from 5,000 jobs drawn like these, and 5,000 like the next test's.
 test "on small jobs it cuts all that can be cut, and pays the least there is" {
   var rng = random.new(each(0..4))
   for _ in 0..50 {
