@@ -552,3 +552,16 @@ test "a bad number of bars available is bad input, even if nothing needs buying"
 test "the help names the column for what's available" with scenarios {
   with_sheets("", "", () => { expect run_command("--help").stdout.contains("available") })
 }
+
+test "ditto marks are refused, and don't make the rows between them vanish" with scenarios {
+  with_sheets("oak,900,2,rail\n", "oak,bar,6000,5\n", () => {
+    orders = "oak,900,2,rail\noak,800,2,\"\noak,700,2,post\noak,600,2,\"\n"
+    scenarios.write_file("noted", "material,length,quantity,note\n{orders}")
+    rack = "oak,bar,6000,5,A1\noak,offcut,1200,1,\"\noak,offcut,700,1,\"\n"
+    scenarios.write_file("binned", "material,kind,length,count,bin\n{rack}")
+
+    why = "a cell has a line break in it, or a quote that isn't closed, on line 3"
+    expect run_command("noted rack") == refusal("noted: {why}")
+    expect run_command("orders binned") == refusal("binned: {why}")
+  })
+}
