@@ -93,3 +93,56 @@ test "what's available has to be a whole number from 0 to 1,000,000,000" {
     "material,length,price,available\noak,1,1,{cell}\n"
   ) fails csv.RecordError { column: "available", line: 2, .. }
 }
+
+type Sheet = orders | rack | price_list
+
+table headings_and_row(sheet: Sheet) -> Str {
+  :orders     => "material,length,quantity,label\noak,900,2,rail"
+  :rack       => "material,kind,length,count\noak,bar,3000,5"
+  :price_list => "material,length,price,available\noak,3000,9.50,4"
+}
+
+// How many rows are read, or why none are.
+fn outcome(sheet: Sheet, text: Str) -> Text {
+  rows = match sheet {
+    :orders => read_orders(text).size
+    :rack => read_rack(text).size
+    :price_list => read_price_list(text).size
+  } catch e {
+    return "{e}"
+  }
+
+  "{rows} rows"
+}
+
+table Note      | cell: Str        | is_on_one_line: Bool {
+  plain         | "rail"           | true
+  empty         | ""               | true
+  quoted        | "\"2\"\", top\"" | true
+  ditto         | "\""             | false
+  opened        | "\"top"          | false
+  two_lines     | "\"a\nb\""       | false
+  windows_lines | "\"a\r\nb\""     | false
+  old_mac_lines | "\"a\rb\""       | false
+}
+
+// Each line has a note at either end, in columns that are ignored. The first line is the heading.
+test "every line is read as a row, or else the first cell that runs over its line is named" (
+  sheet: Sheet,
+  notes: List<(Note, Bool)>,
+  line_ending_is_crlf: Bool,
+) {
+  if notes.is_empty() { return }
+  lines = headings_and_row(sheet).lines()
+  var text = ""
+  for at, (note, comes_first) in notes {
+    line = lines[min(at, 1)]
+    text.add(if comes_first { "{note.cell},{line}," } else { ",{line},{note.cell}" })
+    text.add(if line_ending_is_crlf { "\r\n" } else { "\n" })
+  }
+
+  expect outcome(sheet, text) == match notes.find_where(((note, _)) => not note.is_on_one_line) {
+    some(at) => "a cell has a line break in it, or a quote that isn't closed, on line {at + 1}"
+    none => "{notes.size - 1} rows"
+  }
+}
