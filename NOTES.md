@@ -23,6 +23,7 @@
 11. No more bars are bought from a row of the price list than it has available.
 12. No bar is bought while one of the same material and length is still on sale for less.
 13. A price list without the column `available` gives the same page as before there was such a column.
+14. No line of a file is swallowed by another's cell.
 
 ## Other rules
 - The cheaper plan has less length short, then less to pay, then the lower cost, then fewer bars. In

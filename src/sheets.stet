@@ -2,13 +2,35 @@
 import csv
 import ./job { Count, Length, Listing, Material, Order, Price, Stock }
 
-pub fn read_orders(text: Str) -> List<Order> {
-  csv.decode<Order>(text, ',', csv.RecordOptions { allow_missing: ["label"], trim_cells: true })
+pub data LineBreak { line: Int }
+
+pub LineBreak is Shown {
+  fn text(self) -> Text {
+    "a cell has a line break in it, or a quote that isn't closed, on line {@line}"
+  }
 }
 
-pub fn read_rack(text: Str) -> List<Stock> {
-  csv.decode<Stock>(text, ',', csv.RecordOptions { trim_cells: true })
+// CSV lets a quoted cell run over several lines, so two ditto marks would swallow the rows between
+// them. Each line therefore has to be a whole row by itself.
+fn check_lines(text: Str) {
+  for at, line in text.lines() {
+    rows = csv.rows(line, ',') catch e {
+      if e.kind == :unclosed_quote { fail LineBreak { line: at + 1 } }
+      fail csv.ParseError { ..e, line: at + 1 }
+    }
+
+    if rows.any(row => row.any(cell => cell.has('\r'))) { fail LineBreak { line: at + 1 } }
+  }
 }
+
+fn read_rows<T: csv.Csv + Owned>(text: Str, optional_columns: [Str] = []) -> List<T> {
+  check_lines(text)
+  csv.decode<T>(text, ',', csv.RecordOptions { allow_missing: optional_columns, trim_cells: true })
+}
+
+pub fn read_orders(text: Str) -> List<Order> { read_rows<Order>(text, ["label"]) }
+
+pub fn read_rack(text: Str) -> List<Stock> { read_rows<Stock>(text) }
 
 // A Listing as it's written, where `available` may be left empty.
 data PriceRow { material: Material, length: Length, price: Price, available: Count? }
@@ -16,8 +38,7 @@ data PriceRow { material: Material, length: Length, price: Price, available: Cou
 PriceRow is csv.Csv
 
 pub fn read_price_list(text: Str) -> List<Listing> {
-  options = csv.RecordOptions { allow_missing: ["available"], trim_cells: true }
-  csv.decode<PriceRow>(text, ',', options).map(row => Listing {
+  read_rows<PriceRow>(text, ["available"]).map(row => Listing {
     material: row.material,
     length: row.length,
     price: row.price,

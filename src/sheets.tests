@@ -48,7 +48,11 @@ expect read_rack("material,kind,length,count\noak,plank,3000,1\n") fails csv.Rec
   ..,
 }
 
-expect read_rack("material,kind,length,count\n\"oak\nash\",bar,3000,1\n") fails csv.RecordError {
+expect read_rack("material,kind,length,count\n\"oak\nash\",bar,3000,1\n") fails LineBreak {
+  line: 2,
+}
+
+expect read_rack("material,kind,length,count\n\"oak\tash\",bar,3000,1\n") fails csv.RecordError {
   column: "material",
   ..,
 }
@@ -144,5 +148,14 @@ test "every line is read as a row, or else the first cell that runs over its lin
   expect outcome(sheet, text) == match notes.find_where(((note, _)) => not note.is_on_one_line) {
     some(at) => "a cell has a line break in it, or a quote that isn't closed, on line {at + 1}"
     none => "{notes.size - 1} rows"
+  }
+}
+
+test "blank lines count toward the number of a line that's refused" {
+  start = "\u{feff}\"material\",length,quantity,label\r\n\r\n\n"
+  expect read_orders("{start}oak,1,1,\"\n\"\n") fails LineBreak { line: 4 }
+  expect read_orders("{start}oak,1,1,2\" wide\n") fails csv.ParseError {
+    line: 4,
+    kind: :bare_quote,
   }
 }
