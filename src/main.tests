@@ -565,3 +565,57 @@ test "ditto marks are refused, and don't make the rows between them vanish" with
     expect run_command("orders binned") == refusal("binned: {why}")
   })
 }
+
+test "a heading Available sets a limit, and two headings for it are refused" with scenarios {
+  page = """
+    SAW LIST
+
+    oak
+      Planned by the old module: cost 1000 from 1 bar, 5.00 to pay, 1800 short (the search: cost 1000 from 1 bar, 5.00 to pay, 1800 short)
+      Buy 1 bar of 1000, and cut into:
+        1 x 900  rail
+        blade 3, scrap 97
+
+    TO BUY
+      oak: 1 x 1000 at 5.00 = 5.00
+      total 5.00
+
+    SHORT
+      oak: 2 x 900  rail
+
+    UPDATED RACK
+    material,kind,length,count
+
+    """
+  with_price_list("oak,900,3,rail\n", "", "material,length,price,Available\noak,1000,5,1\n", () => {
+    expect run_command("orders rack --buy prices") == CommandResult { exit_code: 1, stdout: page }
+
+    scenarios.write_file("prices", "material,length,price,available,Available\noak,1000,5,3,1\n")
+    expect run_command("orders rack --buy prices")
+      == refusal("prices: two columns have the same name, on line 1")
+  })
+}
+
+test "capitals don't matter in headings, but do in cells" with scenarios {
+  page = """
+    SAW LIST
+
+    Oak
+      Planned by the old module: cost 2103 from 1 bar (the search: cost 2103 from 1 bar)
+      Take 1 bar of 2400, and cut into:
+        2 x 900  rail, 2" wide
+        blade 6, save 594
+
+    UPDATED RACK
+    material,kind,length,count
+    Oak,bar,2400,1
+    Oak,offcut,594,1
+    oak,bar,1900,1
+
+    """
+  orders = "Material,LENGTH,Quantity,Label\r\nOak,900,2,\"rail, 2\"\" wide\"\r\n"
+  rack = "MATERIAL,Kind,Length,Count\r\nOak,bar,2400,2\r\noak,bar,1900,1\r\n"
+  scenarios.run(main, autostart: false, files: [("orders", orders), ("rack", rack)], () => {
+    expect run_command("orders rack") == CommandResult { stdout: page }
+  })
+}
