@@ -159,3 +159,36 @@ test "blank lines count toward the number of a line that's refused" {
     kind: :bare_quote,
   }
 }
+
+// Each bit of `capitals` is for one letter.
+fn with_capitals(name: Str, capitals: u64) -> Text {
+  var text = ""
+  for at, letter in name.char_list() {
+    text.add(if ((capitals >> at) & 1) == 1 { "{letter}".upper_ascii() } else { "{letter}" })
+  }
+
+  text
+}
+
+test "a file is read the same, whatever the capitals in its headings" (capitals: u64) {
+  sheets = Sheet.all.map(sheet => copy headings_and_row(sheet))
+  typed = sheets.map(text => "{with_capitals(text.lines()[0], capitals)}\n{text.lines()[1]}")
+  expect read_orders(typed[0]) == read_orders(sheets[0])
+  expect read_rack(typed[1]) == read_rack(sheets[1])
+  expect read_price_list(typed[2]) == read_price_list(sheets[2])
+}
+
+test "a second heading for any column is refused, however it's typed" (
+  sheet: Sheet,
+  capitals: u64,
+  is_spaced: Bool,
+  has_row: Bool,
+) {
+  lines = headings_and_row(sheet).lines()
+  for at, name in lines[0].split(',').list() {
+    again = (if is_spaced { " " } else { "" }) + with_capitals(name, capitals)
+    row = if has_row { "{lines[1]},{lines[1].split(',').list()[at]}\n" } else { "" }
+    expect outcome(sheet, "{lines[0]},{again}\n{row}")
+      == "two columns have the same name, on line 1"
+  }
+}
