@@ -23,9 +23,24 @@ fn check_lines(text: Str) {
   }
 }
 
+const blanks = ascii_set(" \t")
+
+// Rewrites each heading that stands for one of the columns as that column's own name.
+fn with_usual_headings(text: Str, columns: [Text]) -> Text {
+  var sheet = csv.reader(text, ','), changes = List<csv.Change>()
+  if not sheet.next() { return text }
+  for at, heading in sheet.row {
+    name = heading.trim_chars(blanks).lower_ascii()
+    if columns.has(name) { changes.push(:set(sheet.row_number, at, name)) }
+  }
+
+  csv.with_changes(text, csv.Writer.for_programs(','), changes)
+}
+
 fn read_rows<T: csv.Csv + Owned>(text: Str, optional_columns: [Str] = []) -> List<T> {
   check_lines(text)
-  csv.decode<T>(text, ',', csv.RecordOptions { allow_missing: optional_columns, trim_cells: true })
+  options = csv.RecordOptions { allow_missing: optional_columns, trim_cells: true }
+  csv.decode<T>(with_usual_headings(text, csv.column_names<T>()), ',', options)
 }
 
 pub fn read_orders(text: Str) -> List<Order> { read_rows<Order>(text, ["label"]) }

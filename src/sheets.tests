@@ -192,3 +192,8 @@ test "a second heading for any column is refused, however it's typed" (
       == "two columns have the same name, on line 1"
   }
 }
+
+test "the heading may come after a byte-order mark and blank lines, and other columns are ignored" {
+  expect read_orders("\u{feff}\n\r\n\"Material\",Length,Quantity,note,Note\noak,720,4,a,b\n")
+    == [Order { material: "oak", length: 720, quantity: 4 }]
+}
