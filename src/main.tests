@@ -619,3 +619,11 @@ test "capitals don't matter in headings, but do in cells" with scenarios {
     expect run_command("orders rack") == CommandResult { stdout: page }
   })
 }
+
+test "a second price list is refused, and doesn't replace the first" with scenarios {
+  with_price_list("oak,900,6,rail\n", "", "material,length,price\noak,1000,5\n", () => {
+    scenarios.write_file("other", "material,length,price\noak,1000,9\n")
+    expect run_command("orders rack --buy prices --buy other")
+      == refusal("--buy can be given only once (see --help)")
+  })
+}
