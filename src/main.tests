@@ -627,3 +627,18 @@ test "a second price list is refused, and doesn't replace the first" with scenar
       == refusal("--buy can be given only once (see --help)")
   })
 }
+
+test "wherever and however it's named, a file is either read or refused" with scenarios {
+  first = each("--buy gone", "--buy=gone")
+  second = each("--buy prices", "--buy=prices", "prices")
+  command = each(
+    "{first} {second} orders rack",
+    "{first} orders rack {second}",
+    "orders {second} rack {first}",
+    "orders rack {second} {first} {second}",
+  )
+  with_price_list("oak,900,6,rail\n", "", "material,length,price\noak,1000,5\n", () => {
+    ran = run_command(command)
+    expect ran.exit_code == 2 and ran.stdout == ""
+  })
+}
