@@ -41,6 +41,7 @@
   characters, or be only spaces of any kind.
 - A length is at most 1,000,000 and a count at most 1,000,000,000, so that the arithmetic is exact.
   A count may be 0. Columns with other names are ignored, even if two differ only in their capitals.
+- If `--kerf` or `--keep` is given twice, the last one counts.
 - The price list is read by the same rules as the rack. A price is above 0 and at most 1,000,000, to
   at most two decimal places. A missing or bad list is bad input, even if nothing needs buying.
 - `available` is read as any other count is, but an empty cell or a missing column means 1,000,000,000.

@@ -123,8 +123,24 @@ fn run(options: Options) -> Outcome {
   if choices.any(choice => choice.plan.has_shortage()) { :some_short } else { :all_cut }
 }
 
+// `cli.read` keeps the last value of a repeated option. That suits --kerf and --keep, so its
+// `reject_repeats` won't do, and if `buy` were a list, the help would say that it can be repeated.
+fn count_price_lists() -> Int {
+  var count = 0
+  for arg in Env.args() {
+    if arg == "--" { break }
+    if arg == "--buy" or arg.starts_with("--buy=") { count += 1 }
+  }
+
+  count
+}
+
 fn main() -> u8 {
   options = cli.read<Options>("cutbars") catch e { return cli.report(e) }
+  if count_price_lists() > 1 {
+    return cli.report(cli.invalid("cutbars", "--buy can be given only once"))
+  }
+
   outcome = run(options) catch failure {
     return io.report(failure.outcome.exit_code, "cutbars: {system.unquoted_line(failure.message)}")
   }

@@ -642,3 +642,10 @@ test "wherever and however it's named, a file is either read or refused" with sc
     expect ran.exit_code == 2 and ran.stdout == ""
   })
 }
+
+test "a later --kerf or --keep replaces an earlier one" with scenarios {
+  with_sheets("oak,450,2,\n", "oak,bar,1000,1\n", () => {
+    ran = run_command("orders rack --kerf 9 --keep 500 --kerf 0.5 --keep 99")
+    expect ran.stdout.contains("blade 1, save 99\n")
+  })
+}
