@@ -649,3 +649,25 @@ test "a later --kerf or --keep replaces an earlier one" with scenarios {
     expect ran.stdout.contains("blade 1, save 99\n")
   })
 }
+
+test "a batch of two lengths that just fits the rack is all cut" with scenarios {
+  with_sheets("steel,1700,39,\nsteel,650,115,\n", "steel,bar,5000,29\n", () => {
+    expect run_command("orders rack").exit_code == 0
+  })
+}
+
+test "a batch of two lengths buys no more bars than it needs" with scenarios {
+  (orders, rack) = ("steel,1700,390,\nsteel,650,1290,\n", "steel,bar,5000,290\n")
+  with_price_list(orders, rack, "material,length,price\nsteel,4800,22.00\n", () => {
+    ran = run_command("orders rack --buy prices")
+    expect ran.exit_code == 0
+    expect ran.stdout.contains("TO BUY\n  steel: 18 x 4800 at 22.00 = 396.00\n  total 396.00\n")
+  })
+}
+
+test "a batch of two lengths that just fits the bars available is all cut" with scenarios {
+  prices = "material,length,price,available\nsteel,4000,20,10\n"
+  with_price_list("steel,1550,18,\nsteel,800,14,\n", "", prices, () => {
+    expect run_command("orders rack --buy prices").exit_code == 0
+  })
+}
