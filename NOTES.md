@@ -1,10 +1,7 @@
 # Notes
 
 ## Open questions
-- When a material and length are listed twice and the cheaper row runs out, should the dearer row be
-  bought from? The ticket on `available` says to "buy at the lowest price, as today", which could mean
-  that the dearer row never counts. But then a piece could be short while a bar for it is still on
-  sale, against rule 4. So the program takes it as the lowest price at which there are bars left.
+None.
 
 ## Rules that must always hold
 1. For every bar, the pieces, blade losses and remainder add up exactly to its length.
@@ -22,8 +19,10 @@
 10. TO BUY lists exactly the bars that the saw list buys, and its sums are exact.
 11. No more bars are bought from a row of the price list than it has available.
 12. No bar is bought while one of the same material and length is still on sale for less.
-13. A price list without the column `available` gives the same page as before there was such a column.
+13. A price list without the column `available` gives the same page as one with all its cells empty.
 14. No line of a file is swallowed by another's cell.
+15. A two-length batch is never needlessly short or overpaid. That's a material with up to 2,000
+    pieces of two lengths, at most one length in the rack, and at most one row on sale.
 
 ## Other rules
 - The cheaper plan has less length short, then less to pay, then the lower cost, then fewer bars. In
@@ -47,8 +46,8 @@
 - `available` is read as any other count is, but an empty cell or a missing column means 1,000,000,000.
   A row that's sold out counts as if it weren't on the list.
 - Rows of one material and length are bought from in turn, the cheapest first, and at the same price,
-  the one with the most bars. Rows that would come after one with the full 1,000,000,000 aren't on
-  sale, which keeps rule 13.
+  the one with the most bars. Rows that are repeated add up, except that those that would come after
+  one with the full 1,000,000,000 aren't on sale.
 - When it buys, the old module's plan is its own plan for the rack, followed by its plan for the
   pieces still short, with the bars on sale as its rack. If either part is missing or wrong, the
   whole is rejected. The search plans the rack and the bars on sale together.

@@ -7,6 +7,7 @@ import ./cost { Cost, length_short }
 import ./job { Group, Length, Listing, Millimetres, Saw, plenty }
 import ./plan { Fault, Plan, is_for }
 import ./round { Prices }
+import ./two_lengths
 
 // The search counts steps and not time, so that the same job always gets the same plan.
 const max_rounds = 400
@@ -26,7 +27,7 @@ pub fn best_plan(group: Group, saw: Saw) -> Plan {
     if Cost.of(latest) < Cost.of(best) { best = latest }
   }
 
-  best
+  finished(best)
 }
 
 // Plans the rack and the bars on sale together. The plan to beat is `from_rack` with bars bought
@@ -62,7 +63,17 @@ pub fn best_purchase(from_rack: Plan, on_sale: [Listing]) -> Plan {
     correct(edit densities, latest, edit rng)
   }
 
-  best
+  finished(best)
+}
+
+// A batch of two lengths has an exact answer, though the rounds may find one that saves more.
+fn finished(best: Plan) -> Plan {
+  claim if succeeds { is_for(result, best.group, best.saw, best.on_sale) }
+  claim if succeeds { length_short(result) <= length_short(best) }
+
+  patterns = two_lengths.propose(best.group, best.saw, best.on_sale) else return best
+  exact = Plan.checked(best.group, best.saw, patterns, best.on_sale)
+  if Cost.of(exact) < Cost.of(best) { exact } else { best }
 }
 
 // No remainder is worth a piece. So if favoring them leaves any piece short, the round is also

@@ -1,0 +1,149 @@
+// Plans a batch of one or two lengths exactly. Rounds of the search repeat their best pattern until
+// a length runs out, and so miss the mix of patterns that a large batch needs.
+import ./job { Group, Length, Listing, Saw, Stock }
+import ./plan { Cut, Pattern }
+import ./supplier
+
+// The time and the memory grow with the square of this.
+const max_pieces = 2000
+
+type Pieces = u16 where it <= max_pieces
+
+// How many long pieces, and how many short ones.
+data Mix { longs: Int, shorts: Int }
+
+// A batch of one length has only short pieces.
+type Batch { long: Length, short: Length, wanted: Mix, saw: Saw }
+
+// Returns patterns that cut the most length there is, and buy the fewest bars for that. It's none
+// if there are more pieces or lengths than a batch has, or if several lengths are on sale.
+pub fn propose(group: Group, saw: Saw, on_sale: [Listing] = []) -> List<Pattern>? {
+  batch = try Batch.of(group, saw)
+  if on_sale.any(bar => bar.length != on_sale[0].length) { return none }
+
+  supply = supplier.supply(group.rack, on_sale)
+  rows = batch.bars_in_turn(supply, group.rack.size)
+  mixes = batch.best_mixes(rows.map(row => supply[row].length))
+  batch.patterns(group, List.filled_by(mixes.size, at => (rows[at], mixes[at])))
+}
+
+fn Batch.of(group: Group, saw: Saw) -> Batch? {
+  var wanted = Map<Length, Int>()
+  for order in group.orders {
+    if order.quantity > 0 { wanted.get_or_insert(order.length, 0) += order.quantity }
+  }
+
+  if wanted.size > 2 or wanted.values().sum() > max_pieces { return none }
+  (long, short) = (try wanted.keys().max(), try wanted.keys().min())
+  longs = if long == short { 0 } else { wanted[long] }
+  Batch { long, short, wanted: Mix { longs, shorts: wanted[short] }, saw }
+}
+
+fn Batch.length_of(self, mix: Mix) -> Int { mix.longs * @long.units + mix.shorts * @short.units }
+
+// The row of each single bar that may be needed: the rack's, from the longest down, and then those
+// on sale, from the cheapest up. No plan needs more bars from either than there are pieces.
+fn Batch.bars_in_turn(self, supply: [Stock], rack_size: Size) -> List<Size> {
+  var rows = List.filled_by(supply.size, row => Size(row)), bars = List<Size>()
+  rows[..rack_size].sort_by(row => (-supply[row].length.units, supply[row].kind == :bar))
+  for source in [rows[..rack_size], rows[rack_size..]] {
+    enough = bars.size + @wanted.longs + @wanted.shorts
+    for row in source {
+      bars.grow_by(min(supply[row].count, enough - bars.size), row)
+    }
+  }
+
+  bars
+}
+
+// For each number of long pieces that a bar holds, the most short ones that fit beside them.
+fn Batch.fills(self, bar: Length) -> List<Mix> {
+  kerf = @saw.kerf.units
+  (room, long, short) = (bar.units + kerf, @long.units + kerf, @short.units + kerf)
+  List.filled_by(min(room / long, @wanted.longs) + 1, longs => Mix {
+    longs,
+    shorts: min((room - longs * long) / short, @wanted.shorts),
+  })
+}
+
+// Says what to cut from each of the first few bars, which are as few as give the most length.
+fn Batch.best_mixes(self, bars: [Length]) -> List<Mix> {
+  // `most[n][longs]` is the most short pieces that the first n bars give beside so many long ones.
+  var most: List<List<Pieces>> = [[0]]
+  var best = Mix { longs: 0, shorts: 0 }, bars_needed = 0
+  for at, bar in bars {
+    if best == @wanted { break }
+    most.push(@with_bar(most[at], bar))
+    for longs, shorts in most[at + 1] {
+      if @length_of(Mix { longs, shorts }) > @length_of(best) {
+        (best, bars_needed) = (Mix { longs, shorts }, at + 1)
+      }
+    }
+  }
+
+  var mixes = List<Mix>(), left = best
+  for at in reverse 0..bars_needed {
+    mix = @fullest_mix(bars[at], left, most[at])
+    mixes.push(mix)
+    left = Mix { longs: left.longs - mix.longs, shorts: left.shorts - mix.shorts }
+  }
+
+  mixes.reversed()
+}
+
+// The next row of `most`.
+fn Batch.with_bar(self, before: [Pieces], bar: Length) -> List<Pieces> {
+  fills = @fills(bar)
+  var after = List.filled(min(before.size + fills.size - 1, @wanted.longs + 1), Pieces(0))
+  for fill in fills {
+    for longs in 0..min(before.size, after.size - fill.longs) {
+      shorts = Pieces(min(Int(before[longs]) + fill.shorts, @wanted.shorts))
+      after[longs + fill.longs] = max(after[longs + fill.longs], shorts)
+    }
+  }
+
+  after
+}
+
+// The most of `left` that this bar can take, if the bars before it have to give the rest. That
+// keeps the patterns few, and gathers what's spare into a remainder that's worth saving.
+fn Batch.fullest_mix(self, bar: Length, left: Mix, before: [Pieces]) -> Mix {
+  mixes = @fills(bar).filter_map(fill => {
+    shorts_before = try before.get(left.longs - fill.longs)
+    if fill.shorts + shorts_before < left.shorts { return none }
+    Mix { ..fill, shorts: min(fill.shorts, left.shorts) }
+  })
+
+  mixes.max_by(mix => @length_of(mix)) else panic("one of the fills is how `left` was reached")
+}
+
+// Gives each bar's pieces to orders, from the top down, and joins the bars that come out alike.
+fn Batch.patterns(self, group: Group, take bars: List<(Size, Mix)>) -> List<Pattern> {
+  var longs = queue(group, @long), shorts = queue(group, @short), patterns = List<Pattern>()
+  bars.sort_by(((row, mix)) => (row, -@length_of(mix), mix.longs))
+  for (stock, mix) in bars {
+    cuts = next_cuts(edit longs, mix.longs) + next_cuts(edit shorts, mix.shorts)
+    if edit patterns.last() is some(last) and last.stock == stock and last.cuts == cuts {
+      last.bars += 1
+    } else if not cuts.is_empty() {
+      patterns.push(Pattern { stock, bars: 1, cuts })
+    }
+  }
+
+  patterns
+}
+
+// The order that each piece of this length is for, with the next to be cut last.
+fn queue(group: Group, length: Length) -> List<Size> {
+  var orders = List<Size>()
+  for at, order in reverse group.orders {
+    if order.length == length { orders.grow_by(order.quantity, at) }
+  }
+
+  orders
+}
+
+fn next_cuts(edit orders: List<Size>, count: Int) -> List<Cut> {
+  next = orders.split_off(orders.size - count).reversed()
+  next.chunks_by(order => order).map(alike => Cut { order: alike[0], count: alike.size })
+}
