@@ -671,3 +671,40 @@ test "a batch of two lengths that just fits the bars available is all cut" with 
     expect run_command("orders rack --buy prices").exit_code == 0
   })
 }
+
+test "a bar in the rack stays whole if its piece fits what's left of a bought one" with scenarios {
+  page = """
+    SAW LIST
+
+    steel
+      Planned by the search: cost 10000 from 3 bars, 25.00 to pay (the old module: cost 11201.5 from 4 bars, 25.00 to pay)
+      Take 2 bars of 2500, and cut each into:
+        1 x 2400  rail
+        blade 3, scrap 97
+      Buy 1 bar of 5000, and cut into:
+        2 x 2400  rail
+        blade 6, scrap 194
+
+    TO BUY
+      steel: 1 x 5000 at 25.00 = 25.00
+      total 25.00
+
+    UPDATED RACK
+    material,kind,length,count
+    steel,bar,2500,1
+
+    """
+  prices = "material,length,price\nsteel,5000,25\n"
+  with_price_list("steel,2400,4,rail\n", "steel,bar,2500,3\n", prices, () => {
+    expect run_command("orders rack --buy prices") == CommandResult { stdout: page }
+  })
+}
+
+test "no bar is bought for pieces that fit the remainders that the plan saves" with scenarios {
+  prices = "material,length,price,available\ns,4000,141,4\ns,6000,141,1\ns,2000,8,\n"
+  with_price_list("s,2850,3,\ns,250,2,\ns,3500,5,\n", "", prices, () => {
+    ran = run_command("orders rack --buy prices")
+    expect ran.exit_code == 1
+    expect ran.stdout.contains("  total 705.00\n\nSHORT\n  s: 1 x 2850\n  s: 1 x 3500\n\n")
+  })
+}
