@@ -1,4 +1,6 @@
 import glue
+import random
+import ./job { Millimetres, Money }
 import ./samples {
   SmallJob, SmallPrices, Tens, bars, listing, oak, offcuts, order, pattern, usual_saw,
 }
@@ -135,4 +137,36 @@ test "with no plan from the search, the old module's is used unless it leaves mo
   wrong = Attempt.rejected(:wrong(:overfull_bar))
   expect choose_purchase(longest, by_old, wrong).planner == :old_module
   expect choose_purchase(fullest, by_old, wrong) fails NoPlan { old_module: :more_short, .. }
+}
+
+// Long pieces leave long remainders, short ones fit those, and prices are far apart.
+fn loose_job(edit rng: random.Rng) -> (Group, Saw, List<Listing>) {
+  var orders = List<Order>(), rack = List<Stock>(), price_list = List<Listing>()
+  for _ in 0..rng.between(3, 5) {
+    length = if rng.chance(0.6) { rng.between(20, 36) } else { rng.between(1, 9) }
+    orders.push(order(Millimetres(length * 100), rng.between(1, 5)))
+  }
+
+  for _ in 0..rng.between(0, 3) {
+    rack.push(offcuts(Millimetres(rng.between(2, 30) * 100), rng.between(1, 3)))
+    rack.push(bars(Millimetres(rng.between(2, 12) * 500), rng.between(0, 3)))
+  }
+
+  for _ in 0..rng.between(0, 4) {
+    available = if rng.chance(0.5) { rng.between(1, 4) } else { job.plenty }
+    price = Money(rng.between(1, 12).pow(2))
+    price_list.push(listing(Millimetres(rng.between(1, 6) * 1000), price, available))
+  }
+
+  (oak(orders, rack), Saw { kerf: 3, keep: Millimetres(rng.between(1, 10) * 100) }, price_list)
+}
+
+test "the plan that's chosen has no needless bar, with or without a price list" {
+  var rng = random.new(each(0..4))
+  for _ in 0..75 {
+    (group, saw, price_list) = loose_job(edit rng)
+    choice = plan_group(group, saw, price_list)
+    expect choice.rival is :beaten(_)
+    expect not samples.has_needless_bar(choice.plan)
+  }
 }

@@ -1,6 +1,6 @@
 // Short ways to write a job, for the other tests.
 import ./job { Count, Group, Kind, Length, Listing, Millimetres, Money, Order, Price, Saw, Stock }
-import ./plan { Cut, Pattern, Positive }
+import ./plan { Cut, Pattern, Plan, Positive }
 import ./supplier
 
 pub const usual_saw = Saw { kerf: 3, keep: 300 }
@@ -61,3 +61,29 @@ pub fn SmallPrices.price_list(self) -> List<Listing> {
 }
 
 pub fn SmallPrices.on_sale(self) -> List<Listing> { supplier.bars_on_sale(@price_list(), "oak") }
+
+// README.md's words for a needless bar, followed a piece at a time. It's for plans of a few bars.
+pub fn has_needless_bar(plan: Plan) -> Bool {
+  var remainders = List<Millimetres>()
+  for layout in plan.layouts { remainders.grow_by(layout.pattern.bars, layout.remainder) }
+
+  plan.layouts.any(layout => {
+    var pieces = List<Millimetres>(), others = copy remainders
+    for cut in layout.pattern.cuts { pieces.grow_by(cut.count, plan.group.orders[cut.order].length) }
+    others.remove(others.find(layout.remainder) else panic("it has its own remainder"))
+    for piece in reverse pieces.sorted() {
+      others.sort()
+      at = others.find_where(remainder => remainder >= piece) else return false
+      others[at] = max(others[at] - piece - plan.saw.kerf, 0)
+    }
+
+    stock = plan.supply[layout.pattern.stock]
+    spared = if stock.kind == :bar { stock.length * 2 } else { stock.length }
+    plan.bought(layout.pattern) is not none
+      or saved(remainders, plan.saw) - saved(others, plan.saw) <= spared
+  })
+}
+
+fn saved(remainders: [Millimetres], saw: Saw) -> Millimetres {
+  remainders.filter(remainder => remainder >= saw.keep).sum()
+}

@@ -10,6 +10,7 @@ import random
 import re
 import subprocess
 import sys
+from bisect import bisect_left
 from collections import Counter, defaultdict, namedtuple
 from decimal import Decimal
 from pathlib import Path
@@ -219,6 +220,44 @@ def audit_purchases(bars, to_buy, short, unused, on_sale, kerf):
     return to_pay
 
 
+def is_needless(bar, bars_left_with, lengths, kerf, keep):
+    """Whether the bar's pieces, longest first, each on the shortest other remainder that holds it, give a cheaper plan.
+
+    `bars_left_with` counts the material's bars by their remainders, which `lengths` has in order.
+    """
+    change = Counter({bar.remainder: -1})
+    for (_, length, _), count in sorted(bar.pieces.items(), reverse=True):
+        while count:
+            def holds(left):
+                return left >= length and bars_left_with[left] + change[left] > 0
+
+            untouched = next(filter(holds, (lengths[at] for at in range(bisect_left(lengths, length), len(lengths)))), None)
+            shortest = min(filter(holds, [*change, untouched or 0]), default=None)
+            if shortest is None:
+                return False
+
+            # A remainder that takes a piece is then the shortest, so it takes more until it's full.
+            each = min(count, int((shortest + kerf) // (length + kerf)))
+            takers = min(count // each, bars_left_with[shortest] + change[shortest])
+            change[shortest] -= takers
+            change[max(shortest - each * (length + kerf), 0)] += takers
+            count -= takers * each
+
+    # At the same cost, the plan with a bar fewer is the cheaper.
+    no_longer_saved = -sum(left * bars for left, bars in change.items() if left >= keep)
+    return bar.is_bought or worth("offcut", Decimal(no_longer_saved)) <= worth(bar.kind, bar.length)
+
+
+def audit_need(bars, kerf, keep):
+    """Takes one material's bars."""
+    bars_left_with = Counter()
+    for bar in bars:
+        bars_left_with[bar.remainder] += bar.bars
+    lengths = sorted(bars_left_with)
+    for bar in bars:
+        assert not is_needless(bar, bars_left_with, lengths, kerf, keep), bar
+
+
 def audit(orders, rack, kerf, keep, price_list=None, lacking=()):
     """Returns each material's heading, bars, length short and updated rack. Only those in `lacking` may be bought."""
     write_sheets(orders, rack, price_list or [])
@@ -275,6 +314,7 @@ def audit(orders, rack, kerf, keep, price_list=None, lacking=()):
         cost = Cost(missing, to_pay[material], before - after, sum(bar.bars for bar in its_bars))
         by_old = old_plan(its_orders, its_rack, on_sale[material], kerf, keep)
         audit_choice(headings.get(material), its_bars, cost, *by_old)
+        audit_need(its_bars, kerf, keep)
         outcomes[material] = headings.get(material), its_bars, missing, its_updated
     return outcomes
 
