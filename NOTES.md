@@ -23,6 +23,7 @@ None.
 14. No line of a file is swallowed by another's cell.
 15. A two-length batch is never needlessly short or overpaid. That's a material with up to 2,000
     pieces of two lengths, at most one length in the rack, and at most one row on sale.
+16. No saw list has a needless bar, as README.md defines one, unless the search's plan was rejected.
 
 ## Other rules
 - The cheaper plan has less length short, then less to pay, then the lower cost, then fewer bars. In
@@ -51,6 +52,9 @@ None.
 - When it buys, the old module's plan is its own plan for the rack, followed by its plan for the
   pieces still short, with the bars on sale as its rack. If either part is missing or wrong, the
   whole is rejected. The search plans the rack and the bars on sale together.
+- If the old module's plan has a needless bar and the search has found nothing cheaper, the search's
+  plan is the old module's without its needless bars. The old module's cost is still that of its own.
+- A bar that's spared is used for pieces that were short, or in place of a dearer one that was bought.
 - On a tie, the old module's plan is printed. The same files and options always give the same page.
 - If one plan fails its check, or Python stops without giving one, that's reported on standard error
   and the other is printed, with the usual exit code. If neither can be used, or the grouping can't,

@@ -109,9 +109,14 @@ pub table worth_per_hundredth(kind: Kind) -> Int {
 
 pub fn worth(kind: Kind, length: Millimetres) -> Int { length.units * worth_per_hundredth(kind) }
 
+// The worth that the rack gets back from a remainder.
+pub fn saved(remainder: Millimetres, saw: Saw) -> Int {
+  if saw.saves(remainder) { worth(:offcut, remainder) } else { 0 }
+}
+
 // The worth that the rack loses when one bar is cut down to `remainder`.
 pub fn of_bar(stock: Stock, remainder: Millimetres, saw: Saw) -> Int {
-  worth(stock.kind, stock.length) - if saw.saves(remainder) { worth(:offcut, remainder) } else { 0 }
+  worth(stock.kind, stock.length) - saved(remainder, saw)
 }
 
 pub fn Cost.of(plan: Plan) -> Cost {

@@ -25,6 +25,7 @@ pub table Fault     | message: Str {
   needless_shortage | "it leaves out a piece that could be cut"
   needless_purchase | "it buys a bar for pieces that fit one in the rack"
   needless_expense  | "it buys a bar that's still on sale for less"
+  needless_bar      | "it cuts a bar for pieces that fit its own remainders"
 }
 
 // `supply` has the group's rack and then the bars on sale, so a pattern buys its bars if its row is
@@ -260,6 +261,12 @@ pub fn Plan.followed_by(self, purchases: [Pattern], on_sale: [Listing]) -> Plan 
 // The bar that a pattern buys, or none if it takes its bars from the rack.
 pub fn Plan.bought(self, pattern: Pattern) -> read Listing? {
   @on_sale.get(pattern.stock - @group.rack.size)
+}
+
+// The price of one bar from a row of the supply, in cents. The rack's are free.
+pub fn Plan.price(self, row: Int) -> Int {
+  bar = @on_sale.get(row - @group.rack.size) else return 0
+  bar.price.units
 }
 
 fn lay_out(pattern: Pattern, orders: [Order], rack: [Stock], saw: Saw) -> Layout {

@@ -3,6 +3,8 @@
 import ./cost { Cost, is_cheaper, is_cost_of, length_short }
 import ./grouping { is_grouping }
 import ./job { Group, Listing, Material, Order, Saw, Stock }
+import ./mending
+import ./needless { has_needless_bar }
 import ./old_module { OldModule }
 import ./plan { Fault, Pattern, Plan, is_for }
 import ./search
@@ -78,9 +80,26 @@ pub spec fn is_no_worse_than_old(choice: Choice) -> Bool {
   }
 }
 
+// The same for the plan that the search found. That gives way only if it didn't beat an old plan
+// with a needless bar, and then the account is of that plan mended.
+pub spec fn accounts_for_search(choice: Choice, own: Plan) -> Bool {
+  accounts_for(choice, :search, own) or any old_plan: Plan { mends(choice, old_plan, own) }
+}
+
+pub spec fn mends(choice: Choice, old_plan: Plan, own: Plan) -> Bool {
+  accounts_for(choice, :old_module, old_plan)
+    and not is_cheaper(own, old_plan)
+    and has_needless_bar(old_plan)
+    and if mending.mended(old_plan) returns plan {
+      choice.planner == :search and choice.plan == plan
+    } else {
+      reports_rejection(choice, :search)
+    }
+}
+
 pub spec fn is_no_worse_than_search(choice: Choice) -> Bool {
   if search.best_plan(choice.plan.group, choice.plan.saw) returns plan {
-    not is_cheaper(plan, choice.plan) and accounts_for(choice, :search, plan)
+    not is_cheaper(plan, choice.plan) and accounts_for_search(choice, plan)
   } else {
     reports_rejection(choice, :search)
   }
@@ -117,7 +136,7 @@ pub spec fn is_no_worse_than_sequel(choice: Choice, first: Plan) -> Bool {
 
 pub spec fn buys_no_worse_than_search(choice: Choice, from_rack: Plan) -> Bool {
   if search.best_purchase(from_rack, choice.plan.on_sale) returns plan {
-    not is_cheaper(plan, choice.plan) and accounts_for(choice, :search, plan)
+    not is_cheaper(plan, choice.plan) and accounts_for_search(choice, plan)
   } else {
     reports_rejection(choice, :search)
   }
@@ -154,6 +173,10 @@ pub spec fn is_well_chosen(choice: Choice, price_list: [Listing]) -> Bool {
   }
 }
 
+pub spec fn cuts_no_needless_bar(choice: Choice) -> Bool {
+  not has_needless_bar(choice.plan) or reports_rejection(choice, :search)
+}
+
 // It uses no clock and no fresh random numbers, so the same job always gets the same plans.
 pub fn plan_all(
   orders: [Order],
@@ -173,6 +196,10 @@ pub fn plan_all(
     every choice in result { is_well_chosen(choice, price_list) }
   }
 
+  claim if succeeds {
+    every choice in result { cuts_no_needless_bar(choice) }
+  }
+
   // The old module is asked about each material, and again only about one that may be bought.
   claim if succeeds {
     result.size
@@ -185,6 +212,7 @@ pub fn plan_all(
   for at, group in groups {
     invariant choices.map(choice => choice.plan.group) == groups[..at]
     invariant every choice in choices { is_well_chosen(choice, price_list) }
+    invariant every choice in choices { cuts_no_needless_bar(choice) }
     invariant choices.size
       <= OldModule.longest_first.calls.size
       <= choices.size + choices.count(choice => not choice.plan.on_sale.is_empty())
@@ -198,18 +226,20 @@ pub fn plan_all(
 fn plan_group(group: Group, saw: Saw, price_list: [Listing]) -> Choice {
   claim if succeeds { result.plan.group == group and result.plan.saw == saw }
   claim if succeeds { is_well_chosen(result, price_list) }
+  claim if succeeds { cuts_no_needless_bar(result) }
   claim 1 <= OldModule.longest_first.calls.size <= 2
   claim if succeeds and result.plan.on_sale.is_empty() { OldModule.longest_first.calls.size == 1 }
 
   by_old = old_attempt(group, saw)
-  from_rack = choose(group.material, by_old, search_attempt(group, saw))
+  from_rack = choose(group.material, by_old, last_word(by_old, search_attempt(group, saw)))
   on_sale = supplier.bars_on_sale(price_list, group.material)
   if on_sale.is_empty() or not from_rack.plan.has_shortage() { return from_rack }
 
+  bought_by_old = old_purchase(by_old, on_sale)
   choice = choose_purchase(
     from_rack.plan,
-    old_purchase(by_old, on_sale),
-    search_purchase(from_rack.plan, on_sale),
+    bought_by_old,
+    last_word(bought_by_old, search_purchase(from_rack.plan, on_sale)),
   )
 
   prove is_for(choice.plan, group, saw, on_sale)
@@ -221,6 +251,14 @@ fn plan_group(group: Group, saw: Saw, price_list: [Listing]) -> Choice {
   prove may_buy(from_rack.plan, price_list)
   prove follows_from(choice, from_rack, price_list)
   choice
+}
+
+// The old module's plan stays its own. So if that would win with a needless bar in it, the search
+// offers the same plan mended, in place of the one that it found.
+fn last_word(by_old: Attempt, by_search: Attempt) -> Attempt {
+  (:passed(old_plan), :passed(own)) = (by_old, by_search) else return by_search
+  if Cost.of(own) < Cost.of(old_plan) or not has_needless_bar(old_plan) { return by_search }
+  :passed(mending.mended(old_plan) catch fault { return :rejected(:wrong(fault)) })
 }
 
 // The search starts from `from_rack`, but the old module's plan may leave more short than that.

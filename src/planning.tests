@@ -170,3 +170,14 @@ test "the plan that's chosen has no needless bar, with or without a price list" 
     expect not samples.has_needless_bar(choice.plan)
   }
 }
+
+test "the search beats an old plan that has a needless bar, even if its own plan is no better" {
+  group = oak([order(400, 2)], [bars(1000, 2), bars(3000, 2)])
+  cheap = Attempt.passed(Plan.checked(group, usual_saw, [pattern(0, 1, [(0, 2)])]))
+  wasteful = Attempt.passed(Plan.checked(group, usual_saw, [pattern(0, 2, [(0, 1)])]))
+  dear = Attempt.passed(Plan.checked(group, usual_saw, [pattern(1, 1, [(0, 2)])]))
+  wrong = Attempt.rejected(:wrong(:overfull_bar))
+  expect last_word(wasteful, each(wasteful, dear)) == cheap
+  expect last_word(cheap, dear) == dear
+  expect last_word(wasteful, wrong) == wrong and last_word(wrong, dear) == dear
+}

@@ -1,6 +1,7 @@
 // Short ways to write a job, for the other tests.
+import random
 import ./job { Count, Group, Kind, Length, Listing, Millimetres, Money, Order, Price, Saw, Stock }
-import ./plan { Cut, Pattern, Plan, Positive }
+import ./plan { Cut, Fault, Pattern, Plan, Positive }
 import ./supplier
 
 pub const usual_saw = Saw { kerf: 3, keep: 300 }
@@ -69,7 +70,10 @@ pub fn has_needless_bar(plan: Plan) -> Bool {
 
   plan.layouts.any(layout => {
     var pieces = List<Millimetres>(), others = copy remainders
-    for cut in layout.pattern.cuts { pieces.grow_by(cut.count, plan.group.orders[cut.order].length) }
+    for cut in layout.pattern.cuts {
+      pieces.grow_by(cut.count, plan.group.orders[cut.order].length)
+    }
+
     others.remove(others.find(layout.remainder) else panic("it has its own remainder"))
     for piece in reverse pieces.sorted() {
       others.sort()
@@ -86,4 +90,36 @@ pub fn has_needless_bar(plan: Plan) -> Bool {
 
 fn saved(remainders: [Millimetres], saw: Saw) -> Millimetres {
   remainders.filter(remainder => remainder >= saw.keep).sum()
+}
+
+// A sound plan whose bars are loosely filled. Its last row is bought, and a piece may be short.
+pub fn careless_plan(edit rng: random.Rng, most_bars: Int) -> Plan {
+  loop {
+    saw = Saw {
+      kerf: Millimetres(rng.between(0, 1) * 10),
+      keep: Millimetres(rng.between(1, 9) * 50),
+    }
+
+    var orders = List<Order>(), rack = List<Stock>(), patterns = List<Pattern>()
+    for stock in 0..rng.between(1, 5) {
+      times = rng.between(1, if rng.chance(0.3) { 1 } else { most_bars })
+      var cuts = List<Cut>(), length = Millimetres(rng.between(0, 8) * 50) - saw.kerf
+      for _ in 0..rng.between(1, 2) {
+        (piece, count) = (Millimetres(rng.between(1, 14) * 50), rng.between(1, 3))
+        cuts.push(Cut { order: orders.size, count })
+        orders.push(order(piece, times * count))
+        length += (piece + saw.kerf) * count
+      }
+
+      rack.push(if rng.chance(0.5) { bars(length, times) } else { offcuts(length, times) })
+      patterns.push(Pattern { stock, bars: times, cuts })
+    }
+
+    orders.push(order(Millimetres(rng.between(5, 20) * 50), rng.between(0, most_bars)))
+    bought = rack.pop() else panic("there's a row for each pattern")
+    on_sale = [listing(bought.length, 5, bought.count)]
+    return Plan.checked(oak(orders, rack), saw, patterns, on_sale) catch Fault.needless_shortage {
+      continue
+    }
+  }
 }

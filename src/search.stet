@@ -5,6 +5,8 @@
 import random
 import ./cost { Cost, length_short }
 import ./job { Group, Length, Listing, Millimetres, Saw, plenty }
+import ./mending
+import ./needless { has_needless_bar }
 import ./plan { Fault, Plan, is_for }
 import ./round { Prices }
 import ./two_lengths
@@ -13,9 +15,11 @@ import ./two_lengths
 const max_rounds = 400
 const max_steps = 200_000_000
 
-// Fails only if the check finds a mistake in a round.
+// Fails only if the check finds a mistake in one of its plans.
 pub fn best_plan(group: Group, saw: Saw) -> Plan {
-  claim if succeeds { is_for(result, group, saw, []) }
+  claim if succeeds {
+    is_for(result, group, saw, []) and not has_needless_bar(result)
+  }
 
   var prices = Prices { densities: first_densities(group) }, rng = random.new(1), steps = 0
   var best = run_round(group, saw, prices, edit steps), latest = copy best
@@ -27,7 +31,7 @@ pub fn best_plan(group: Group, saw: Saw) -> Plan {
     if Cost.of(latest) < Cost.of(best) { best = latest }
   }
 
-  finished(best)
+  mending.mended(exact_if_cheaper(best))
 }
 
 // Plans the rack and the bars on sale together. The plan to beat is `from_rack` with bars bought
@@ -35,6 +39,7 @@ pub fn best_plan(group: Group, saw: Saw) -> Plan {
 pub fn best_purchase(from_rack: Plan, on_sale: [Listing]) -> Plan {
   claim if succeeds { is_for(result, from_rack.group, from_rack.saw, on_sale) }
   claim if succeeds { length_short(result) <= length_short(from_rack) }
+  claim if succeeds { not has_needless_bar(result) }
 
   (group, saw) = (from_rack.group, from_rack.saw)
   asking = asking_prices(on_sale)
@@ -63,11 +68,11 @@ pub fn best_purchase(from_rack: Plan, on_sale: [Listing]) -> Plan {
     correct(edit densities, latest, edit rng)
   }
 
-  finished(best)
+  mending.mended(exact_if_cheaper(best))
 }
 
 // A batch of two lengths has an exact answer, though the rounds may find one that saves more.
-fn finished(best: Plan) -> Plan {
+fn exact_if_cheaper(best: Plan) -> Plan {
   claim if succeeds { is_for(result, best.group, best.saw, best.on_sale) }
   claim if succeeds { length_short(result) <= length_short(best) }
 
