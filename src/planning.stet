@@ -165,7 +165,7 @@ pub spec fn follows_from(choice: Choice, from_rack: Choice, price_list: [Listing
 }
 
 pub spec fn is_well_chosen(choice: Choice, price_list: [Listing]) -> Bool {
-  any choose(_, _, _) returned from_rack {
+  any plan_from_rack(_, _, _) returned from_rack {
     from_rack.plan.on_sale.is_empty()
       and is_no_worse_than_old(from_rack)
       and is_no_worse_than_search(from_rack)
@@ -231,21 +231,14 @@ fn plan_group(group: Group, saw: Saw, price_list: [Listing]) -> Choice {
   claim if succeeds and result.plan.on_sale.is_empty() { OldModule.longest_first.calls.size == 1 }
 
   by_old = old_attempt(group, saw)
-  from_rack = choose(group.material, by_old, last_word(by_old, search_attempt(group, saw)))
+  from_rack = plan_from_rack(group, saw, by_old)
+  prove is_no_worse_than_old(from_rack)
+
   on_sale = supplier.bars_on_sale(price_list, group.material)
   if on_sale.is_empty() or not from_rack.plan.has_shortage() { return from_rack }
 
-  bought_by_old = old_purchase(by_old, on_sale)
-  choice = choose_purchase(
-    from_rack.plan,
-    bought_by_old,
-    last_word(bought_by_old, search_purchase(from_rack.plan, on_sale)),
-  )
-
+  choice = plan_purchase(from_rack.plan, on_sale, old_purchase(by_old, on_sale))
   prove is_for(choice.plan, group, saw, on_sale)
-  prove is_no_worse_than_old(from_rack)
-  prove is_no_worse_than_search(from_rack)
-  prove buys_no_worse_than_search(choice, from_rack.plan)
   prove buys_no_worse_than_old(choice)
   prove price_list.has(on_sale[0]) and on_sale[0].material == group.material
   prove may_buy(from_rack.plan, price_list)
@@ -253,12 +246,78 @@ fn plan_group(group: Group, saw: Saw, price_list: [Listing]) -> Choice {
   choice
 }
 
+fn plan_from_rack(group: Group, saw: Saw, by_old: Attempt) -> Choice {
+  proved require if by_old is :passed(plan) { is_for(plan, group, saw, []) }
+  claim if succeeds { is_for(result.plan, group, saw, []) }
+  claim if succeeds { gives_account(result, :old_module, by_old) }
+  claim if succeeds { is_no_worse_than_search(result) }
+  claim if succeeds { cuts_no_needless_bar(result) }
+
+  by_search = search_attempt(group, saw)
+  last = last_word(by_old, by_search)
+  choice = choose(group.material, by_old, last)
+  proof search_is_accounted_for(choice, by_old, by_search, last)
+  choice
+}
+
+fn plan_purchase(from_rack: Plan, on_sale: [Listing], by_old: Attempt) -> Choice {
+  proved require if by_old is :passed(plan) {
+    is_for(plan, from_rack.group, from_rack.saw, on_sale)
+  }
+
+  claim if succeeds { is_for(result.plan, from_rack.group, from_rack.saw, on_sale) }
+  claim if succeeds { length_short(result.plan) <= length_short(from_rack) }
+  claim if succeeds { gives_account(result, :old_module, by_old) }
+  claim if succeeds { buys_no_worse_than_search(result, from_rack) }
+  claim if succeeds { cuts_no_needless_bar(result) }
+
+  by_search = search_purchase(from_rack, on_sale)
+  last = last_word(by_old, by_search)
+  choice = choose_purchase(from_rack, by_old, last)
+  proof search_is_accounted_for(choice, by_old, by_search, last)
+  choice
+}
+
 // The old module's plan stays its own. So if that would win with a needless bar in it, the search
 // offers the same plan mended, in place of the one that it found.
 fn last_word(by_old: Attempt, by_search: Attempt) -> Attempt {
+  claim is_last_word(result, by_old, by_search)
+
   (:passed(old_plan), :passed(own)) = (by_old, by_search) else return by_search
   if Cost.of(own) < Cost.of(old_plan) or not has_needless_bar(old_plan) { return by_search }
   :passed(mending.mended(old_plan) catch fault { return :rejected(:wrong(fault)) })
+}
+
+spec fn is_last_word(last: Attempt, by_old: Attempt, by_search: Attempt) -> Bool {
+  :passed(old_plan) = by_old else return last == by_search
+  :passed(own) = by_search else return last == by_search
+  if is_cheaper(own, old_plan) or not has_needless_bar(old_plan) { return last == by_search }
+  if mending.mended(old_plan) returns plan {
+    last == :passed(plan)
+      and is_for(plan, old_plan.group, old_plan.saw, old_plan.on_sale)
+      and is_cheaper(plan, old_plan)
+      and not has_needless_bar(plan)
+  } else {
+    last is :rejected(_)
+  }
+}
+
+proof fn search_is_accounted_for(
+  choice: Choice,
+  by_old: Attempt,
+  by_search: Attempt,
+  last: Attempt,
+) {
+  require is_last_word(last, by_old, by_search), is_chosen_from(choice, by_old, last)
+  claim if by_search is :passed(own) {
+    not is_cheaper(own, choice.plan) and accounts_for_search(choice, own)
+  } else {
+    reports_rejection(choice, :search)
+  }
+
+  if by_old is :passed(old_plan) and by_search is :passed(own) {
+    prove accounts_for(choice, :search, own) or mends(choice, old_plan, own)
+  }
 }
 
 // The search starts from `from_rack`, but the old module's plan may leave more short than that.
