@@ -70,18 +70,15 @@ fn Batch.fills(self, bar: Length) -> List<Mix> {
 fn Batch.best_mixes(self, bars: [Length]) -> List<Mix> {
   // `most[n][longs]` is the most short pieces that the first n bars give beside so many long ones.
   var most: List<List<Pieces>> = [[0]]
-  var best = Mix { longs: 0, shorts: 0 }, bars_needed = 0
   for at, bar in bars {
-    if best == @wanted { break }
+    if most[at].get(@wanted.longs) is some(shorts) and shorts == @wanted.shorts { break }
     most.push(@with_bar(most[at], bar))
-    for longs, shorts in most[at + 1] {
-      if @length_of(Mix { longs, shorts }) > @length_of(best) {
-        (best, bars_needed) = (Mix { longs, shorts }, at + 1)
-      }
-    }
   }
 
-  var mixes = List<Mix>(), left = best
+  most_length = @length_of(@longest_mix(most[most.size - 1]))
+  bars_needed = most.partition_point(row => @length_of(@longest_mix(row)) < most_length)
+
+  var mixes = List<Mix>(), left = @longest_mix(most[bars_needed])
   for at in reverse 0..bars_needed {
     mix = @fullest_mix(bars[at], left, most[at])
     mixes.push(mix)
@@ -89,6 +86,12 @@ fn Batch.best_mixes(self, bars: [Length]) -> List<Mix> {
   }
 
   mixes.reversed()
+}
+
+// The mix with the most length, among those in a row of `most`.
+fn Batch.longest_mix(self, row: [Pieces]) -> Mix {
+  mixes = List.filled_by(row.size, longs => Mix { longs, shorts: row[longs] })
+  mixes.max_by(mix => @length_of(mix)) else panic("a row has an entry for no long pieces")
 }
 
 // The next row of `most`.
