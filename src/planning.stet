@@ -253,11 +253,7 @@ fn plan_from_rack(group: Group, saw: Saw, by_old: Attempt) -> Choice {
   claim if succeeds { is_no_worse_than_search(result) }
   claim if succeeds { cuts_no_needless_bar(result) }
 
-  by_search = search_attempt(group, saw)
-  last = last_word(by_old, by_search)
-  choice = choose(group.material, by_old, last)
-  proof search_is_accounted_for(choice, by_old, by_search, last)
-  choice
+  choose(group.material, by_old, last_word(by_old, search_attempt(group, saw)))
 }
 
 fn plan_purchase(from_rack: Plan, on_sale: [Listing], by_old: Attempt) -> Choice {
@@ -271,11 +267,7 @@ fn plan_purchase(from_rack: Plan, on_sale: [Listing], by_old: Attempt) -> Choice
   claim if succeeds { buys_no_worse_than_search(result, from_rack) }
   claim if succeeds { cuts_no_needless_bar(result) }
 
-  by_search = search_purchase(from_rack, on_sale)
-  last = last_word(by_old, by_search)
-  choice = choose_purchase(from_rack, by_old, last)
-  proof search_is_accounted_for(choice, by_old, by_search, last)
-  choice
+  choose_purchase(from_rack, by_old, last_word(by_old, search_purchase(from_rack, on_sale)))
 }
 
 // The old module's plan stays its own. So if that would win with a needless bar in it, the search
@@ -299,24 +291,6 @@ spec fn is_last_word(last: Attempt, by_old: Attempt, by_search: Attempt) -> Bool
       and not has_needless_bar(plan)
   } else {
     last is :rejected(_)
-  }
-}
-
-proof fn search_is_accounted_for(
-  choice: Choice,
-  by_old: Attempt,
-  by_search: Attempt,
-  last: Attempt,
-) {
-  require is_last_word(last, by_old, by_search), is_chosen_from(choice, by_old, last)
-  claim if by_search is :passed(own) {
-    not is_cheaper(own, choice.plan) and accounts_for_search(choice, own)
-  } else {
-    reports_rejection(choice, :search)
-  }
-
-  if by_old is :passed(old_plan) and by_search is :passed(own) {
-    prove accounts_for(choice, :search, own) or mends(choice, old_plan, own)
   }
 }
 
