@@ -1,23 +1,36 @@
+import ./job { Saw }
+import ./mending
 import ./old_module { OldModule }
-import ./samples { SmallJob, listing, oak, offcuts, order, pattern, usual_saw }
+import ./samples { SmallJob, bars, listing, oak, offcuts, order, pattern, usual_saw }
 import ./search
 
 // test/audit.py can't see the search's plan when it loses, so its cost is checked here.
 test "the heading names the cheaper planner, and gives each planner's own cost" (job: SmallJob) {
   (group, saw) = (job.group(), job.saw())
   :ok(patterns) = OldModule.longest_first(group, saw.kerf) else panic("the old module answers")
-  (by_old, by_search) =
-    (Cost.of(Plan.checked(group, saw, patterns)), Cost.of(search.best_plan(group, saw)))
+  old_plan = Plan.checked(group, saw, patterns)
+  (by_old, by_search) = (Cost.of(old_plan), Cost.of(search.best_plan(group, saw)))
   expected: List<Text> = if patterns.is_empty() {
     []
   } else if by_search < by_old {
     ["  Planned by the search: {by_search} (the old module: {by_old})"]
+  } else if samples.has_needless_bar(old_plan) {
+    mended = Cost.of(mending.mended(old_plan))
+    ["  Planned by the search: {mended} (the old module: {by_old})"]
   } else {
     ["  Planned by the old module: {by_old} (the search: {by_search})"]
   }
 
   text = page(planning.plan_all(group.orders, group.rack, saw))
   expect text.lines().filter(line => line.contains("Planned by")).map(line => "{line}") == expected
+}
+
+test "an old plan that would win with a needless bar is mended, and credited to the search" {
+  orders = [order(70, 3), order(110, 1), order(30, 5), order(30, 5)]
+  text = page(planning.plan_all(orders, [bars(60, 5), bars(100, 5)], Saw { kerf: 5, keep: 30 }))
+  expect text.contains(
+    "by the search: cost 740 from 9 bars, 110 short (the old module: cost 785 from 10 bars, 110 short)"
+  )
 }
 
 test "the rack's bars come first, and TO BUY has one line for each length that's bought" {
