@@ -100,8 +100,9 @@ fn decimal(units: i128, places: Int) -> Text {
   "{units / scale}.{Int(units % scale).zero_pad(places)}"
 }
 
-// Worth is counted in thousandths of a millimetre of full bar. NOTES.md says why an offcut has
-// half.
+// Worth is counted in thousandths of a millimetre of full bar, and an offcut has half. At full
+// worth it would cost nothing to start a new bar for every piece, and at none there'd be no reason
+// to save a remainder.
 pub table worth_per_hundredth(kind: Kind) -> Int {
   :bar    => 10
   :offcut => 5
