@@ -161,6 +161,40 @@ test "when the cheaper row of a length runs out, the dearer is bought from" with
   })
 }
 
+test "rows that are repeated add up, and each has its own line in TO BUY" with scenarios {
+  orders = "tube,2800,5,arm\n"
+  prices =
+    "material,length,price,available\ntube,3000,13.95,2\ntube,3000,15,10\ntube,3000,13.95,2\n"
+  page = """
+    SAW LIST
+
+    tube
+      Planned by the old module: cost 15000 from 5 bars, 70.80 to pay (the search: cost 15000 from 5 bars, 70.80 to pay)
+      Buy 2 bars of 3000, and cut each into:
+        1 x 2800  arm
+        blade 3, scrap 197
+      Buy 2 bars of 3000, and cut each into:
+        1 x 2800  arm
+        blade 3, scrap 197
+      Buy 1 bar of 3000, and cut into:
+        1 x 2800  arm
+        blade 3, scrap 197
+
+    TO BUY
+      tube: 2 x 3000 at 13.95 = 27.90
+      tube: 2 x 3000 at 13.95 = 27.90
+      tube: 1 x 3000 at 15.00 = 15.00
+      total 70.80
+
+    UPDATED RACK
+    material,kind,length,count
+
+    """
+  with_price_list(orders, "", prices, () => {
+    expect run_command("orders rack --buy prices") == CommandResult { stdout: page }
+  })
+}
+
 test "the plan that cuts more from the bars that are available is the cheaper" with scenarios {
   prices = "material,length,price,available\nsteel,6000,24.50,1\n"
   page = """

@@ -2,6 +2,28 @@
 import server/scenarios { CommandResult, run_command }
 import ../main { refusal, with_files, with_price_list, with_sheets }
 
+test "a byte-order mark, a blank line and an order for no pieces are passed over" with scenarios {
+  orders = "\u{feff}material,length,quantity\n\noak,250,4\noak,9000,0\n"
+  rack = "material,kind,length,count\noak,bar,3000,1\noak,offcut,1000,1\n"
+  page = """
+    SAW LIST
+
+    oak
+      Planned by the old module: cost 500 from 1 bar (the search: cost 500 from 1 bar)
+      Take 1 offcut of 1000, and cut into:
+        4 x 250
+        blade 0, nothing left
+
+    UPDATED RACK
+    material,kind,length,count
+    oak,bar,3000,1
+
+    """
+  with_files(orders, rack, () => {
+    expect run_command("orders rack --kerf 0") == CommandResult { stdout: page }
+  })
+}
+
 test "capitals don't matter in headings, but do in cells" with scenarios {
   page = """
     SAW LIST
@@ -108,6 +130,13 @@ test "bad input is named, and nothing is planned" with scenarios {
       == refusal("rack: length: must be above 0 and at most 1000000, on line 3")
     expect run_command("orders gone") == refusal("gone: no such file or folder")
     expect run_command("orders rack --kerf -1").exit_code == 2
+  })
+}
+
+test "a kind that's neither bar nor offcut is refused, with its line" with scenarios {
+  with_sheets("oak,900,2,rail\n", "oak,bar,3000,1\noak,plank,3000,1\n", () => {
+    expect run_command("orders rack")
+      == refusal("rack: kind: must be one of the allowed values (bar, offcut), on line 3")
   })
 }
 

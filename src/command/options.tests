@@ -17,6 +17,36 @@ test "a later --kerf or --keep replaces an earlier one" with scenarios {
   })
 }
 
+test "the last --kerf and --keep apply to every material" with scenarios {
+  orders = "oak,500,2,rail\npine,450,2,slat\n"
+  rack = "oak,bar,1004,1\npine,bar,1000,2\n"
+  page = """
+    SAW LIST
+
+    oak
+      Planned by the old module: cost 1004 from 1 bar (the search: cost 1004 from 1 bar)
+      Take 1 bar of 1004, and cut into:
+        2 x 500  rail
+        blade 4, nothing left
+
+    pine
+      Planned by the old module: cost 952.5 from 1 bar (the search: cost 952.5 from 1 bar)
+      Take 1 bar of 1000, and cut into:
+        2 x 450  slat
+        blade 5, save 95
+
+    UPDATED RACK
+    material,kind,length,count
+    pine,bar,1000,1
+    pine,offcut,95,1
+
+    """
+  with_sheets(orders, rack, () => {
+    expect run_command("orders rack --kerf 9 --keep 500 --kerf 2.5 --keep 95")
+      == CommandResult { stdout: page }
+  })
+}
+
 test "a second price list is refused, and doesn't replace the first" with scenarios {
   with_price_list("oak,900,6,rail\n", "", "material,length,price\noak,1000,5\n", () => {
     scenarios.write_file("other", "material,length,price\noak,1000,9\n")

@@ -1,6 +1,6 @@
 // The page for a job that's cut from the rack alone.
 import server/scenarios { CommandResult, run_command }
-import ../main { with_sheets }
+import ../main { with_files, with_sheets }
 
 test "the saw list, the shortages and the updated rack are printed" with scenarios {
   orders = "oak,720.5,8,leg\nbrass,90,1,\noak,800,1,\"top\trail\"\n"
@@ -57,6 +57,33 @@ test "the search's plan is printed when it's cheaper" with scenarios {
   })
 }
 
+test "orders of one length are served from the top down, and the later ones are short"
+    with scenarios {
+  orders = "oak,900,2,first\noak,900,2,second\noak,900,1,third\n"
+  rack = "oak,bar,2800,1\n"
+  page = """
+    SAW LIST
+
+    oak
+      Planned by the old module: cost 2800 from 1 bar, 1800 short (the search: cost 2800 from 1 bar, 1800 short)
+      Take 1 bar of 2800, and cut into:
+        2 x 900  first
+        1 x 900  second
+        blade 9, scrap 91
+
+    SHORT
+      oak: 1 x 900  second
+      oak: 1 x 900  third
+
+    UPDATED RACK
+    material,kind,length,count
+
+    """
+  with_sheets(orders, rack, () => {
+    expect run_command("orders rack") == CommandResult { exit_code: 1, stdout: page }
+  })
+}
+
 test "with no orders, the rack is printed as it was" with scenarios {
   with_sheets("", "oak,bar,1000,1\n", () => {
     expect run_command("orders rack") == CommandResult {
@@ -65,8 +92,46 @@ test "with no orders, the rack is printed as it was" with scenarios {
   })
 }
 
+test "the updated rack joins rows that are alike, and drops empty rows and other columns"
+    with scenarios {
+  orders = "material,length,quantity,label\n"
+  rack = "material,kind,length,count,bin\noak,bar,3000,2,A1\n\"tube 1\"\", red\",offcut,40,1,B2\noak,offcut,700,0,\noak,bar,3000.00,3,A2\n"
+  page = """
+    SAW LIST
+
+    UPDATED RACK
+    material,kind,length,count
+    oak,bar,3000,5
+    "tube 1"", red",offcut,40,1
+
+    """
+  with_files(orders, rack, () => {
+    expect run_command("orders rack") == CommandResult { stdout: page }
+  })
+}
+
 test "a batch of two lengths that just fits the rack is all cut" with scenarios {
-  with_sheets("steel,1700,39,\nsteel,650,115,\n", "steel,bar,5000,29\n", () => {
-    expect run_command("orders rack").exit_code == 0
+  orders = "steel,1700,39,post\nsteel,650,115,rung\n"
+  rack = "steel,bar,5000,29\n"
+  page = """
+    SAW LIST
+
+    steel
+      Planned by the search: cost 145000 from 29 bars (the old module: cost 143069.5 from 29 bars, 5850 short)
+      Take 19 bars of 5000, and cut each into:
+        1 x 1700  post
+        5 x 650  rung
+        blade 18, scrap 32
+      Take 10 bars of 5000, and cut each into:
+        2 x 1700  post
+        2 x 650  rung
+        blade 12, scrap 288
+
+    UPDATED RACK
+    material,kind,length,count
+
+    """
+  with_sheets(orders, rack, () => {
+    expect run_command("orders rack") == CommandResult { stdout: page }
   })
 }
