@@ -4,9 +4,10 @@ import ./plan { Layout, Plan }
 
 // Costs are compared a field at a time, so no saving makes up for cutting less of the order.
 pub data Cost {
-  short: i128,  // the length of the pieces that are short, in hundredths of a millimetre
+  short: i128,       // the length of the pieces that are short, in hundredths of a millimetre
   to_pay: i128 = 0,  // the price of the bars that are bought, in cents
-  stock: i128,  // the worth of the bars that are cut, less that of the remainders that are saved
+  // the worth of the bars that are cut, less that of the remainders that are saved
+  worth_used: i128,
   bars: i128,  // how many bars and offcuts go to the saw
 }
 
@@ -23,7 +24,7 @@ pub spec fn is_cheaper(a: Plan, b: Plan) -> Bool {
 pub spec fn is_cost_of(cost: Cost, plan: Plan) -> Bool {
   cost.short == length_short(plan)
     and cost.to_pay == amount_due(plan)
-    and cost.stock == worth_lost(plan)
+    and cost.worth_used == worth_lost(plan)
     and cost.bars == bars_sawn(plan.layouts)
 }
 
@@ -45,7 +46,7 @@ pub proof fn fewer_short_is_less_length(a: Plan, b: Plan) {
 
 // This is in cents.
 pub spec fn amount_due(plan: Plan) -> Int {
-  plan.layouts.sum(layout => layout.pattern.bars * price_of_row(plan, layout.pattern.stock))
+  plan.layouts.sum(layout => layout.pattern.bars * price_of_row(plan, layout.pattern.row))
 }
 
 pub spec fn price_of_row(plan: Plan, row: Int) -> Int {
@@ -62,7 +63,7 @@ pub spec fn worth_lost(plan: Plan) -> Int {
 }
 
 pub spec fn length_taken(layouts: [Layout], rack: [Stock], kind: Kind) -> Int {
-  layouts.sum(layout => if rack.get(layout.pattern.stock) is some(stock) and stock.kind == kind {
+  layouts.sum(layout => if rack.get(layout.pattern.row) is some(stock) and stock.kind == kind {
     layout.pattern.bars * stock.length.units
   } else {
     0
@@ -81,7 +82,7 @@ pub spec fn bars_sawn(layouts: [Layout]) -> Int { layouts.sum(layout => layout.p
 
 pub Cost is Shown {
   fn text(self) -> Text {
-    var text = "cost {decimal(@stock, 3).without_trailing_zeros()} from {@bars} "
+    var text = "cost {decimal(@worth_used, 3).without_trailing_zeros()} from {@bars} "
     text.add(if @bars == 1 { "bar" } else { "bars" })
     if @to_pay > 0 { text.add(", {money(@to_pay)} to pay") }
     if @short > 0 {
@@ -124,14 +125,14 @@ pub fn Cost.of(plan: Plan) -> Cost {
   claim is_cost_of(result, plan)
 
   // No plan seems to make stock out of nothing, or to get its bars for free.
-  claim result.stock >= result.bars >= 0 and result.short >= 0 and result.to_pay >= 0
+  claim result.worth_used >= result.bars >= 0 and result.short >= 0 and result.to_pay >= 0
 
-  var cost = Cost { short: 0, stock: 0, bars: 0 }
+  var cost = Cost { short: 0, worth_used: 0, bars: 0 }
   for at, order in plan.group.orders { cost.short += i128(plan.short[at]) * order.length.units }
 
   for layout in plan.layouts {
-    stock = plan.supply[layout.pattern.stock]
-    cost.stock += i128(layout.pattern.bars) * of_bar(stock, layout.remainder, plan.saw)
+    stock = plan.supply[layout.pattern.row]
+    cost.worth_used += i128(layout.pattern.bars) * of_bar(stock, layout.remainder, plan.saw)
     if plan.bought(layout.pattern) is some(bar) {
       cost.to_pay += i128(layout.pattern.bars) * bar.price.units
     }

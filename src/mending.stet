@@ -66,22 +66,22 @@ fn Tally.new(plan: Plan, patterns: [Pattern]) -> Tally {
     unused: plan.supply.map(stock => stock.count),
   }
 
-  for pattern in patterns { tally.add(pattern.stock, pattern.cuts, pattern.bars) }
+  for pattern in patterns { tally.add(pattern.row, pattern.cuts, pattern.bars) }
 
   tally
 }
 
 // `bars` is negative to put some back.
-fn Tally.add(edit self, stock: Size, cuts: [Cut], bars: Int) {
-  @bars.get_or_insert((stock, copy cuts), 0) += bars
-  @unused[stock] -= bars
+fn Tally.add(edit self, row: Size, cuts: [Cut], bars: Int) {
+  @bars.get_or_insert((row, copy cuts), 0) += bars
+  @unused[row] -= bars
   for cut in cuts { @short[cut.order] -= bars * cut.count }
 }
 
 fn Tally.patterns(self) -> List<Pattern> {
   var patterns = List<Pattern>()
-  for (stock, cuts), bars in @bars {
-    if bars > 0 { patterns.push(Pattern { stock, bars, cuts }) }
+  for (row, cuts), bars in @bars {
+    if bars > 0 { patterns.push(Pattern { row, bars, cuts }) }
   }
 
   patterns
@@ -99,7 +99,7 @@ fn Tally.repeat_change_from(edit self, earlier: Tally) {
 
   falling = counts.filter(((_, change)) => change < 0)
   times = falling.map(((count, change)) => count / -change).min() else return
-  for (stock, cuts), change in changes { @add(stock, cuts, times * change) }
+  for (row, cuts), change in changes { @add(row, cuts, times * change) }
 }
 
 // The check wants no bar left over that could give a piece that's short, or save buying one.
@@ -118,18 +118,18 @@ fn Tally.cut_what_is_short(edit self) {
   prices = Prices { densities: Map.of(orders, order => (order.length, 1.0)), favors_saving: false }
   rest = Group { material: plan.group.material, orders, rack }
   for pattern in round.propose(rest, plan.saw, prices).patterns {
-    @add(pattern.stock, pattern.cuts, pattern.bars)
+    @add(pattern.row, pattern.cuts, pattern.bars)
   }
 }
 
 // Returns whether any pieces were moved. Those on the dearest bars go first.
 fn Tally.move_to_cheaper_bars(edit self) -> Bool {
   var has_moved = false
-  for pattern in @patterns().sorted_by(it => -@plan.price(it.stock)) {
+  for pattern in @patterns().sorted_by(it => -@plan.price(it.row)) {
     var left = pattern.bars
     while left > 0 and @cheaper_row(pattern) is some(row) {
       bars = min(left, @unused[row])
-      @add(pattern.stock, pattern.cuts, -bars)
+      @add(pattern.row, pattern.cuts, -bars)
       @add(row, pattern.cuts, bars)
       left -= bars
       has_moved = true
@@ -141,7 +141,7 @@ fn Tally.move_to_cheaper_bars(edit self) -> Bool {
 
 // The cheapest row that has a bar left to hold the pattern's pieces, if it's cheaper than its own.
 fn Tally.cheaper_row(self, pattern: Pattern) -> Size? {
-  price = @plan.price(pattern.stock)
+  price = @plan.price(pattern.row)
   if price == 0 { return none }
 
   (orders, kerf) = (@plan.group.orders[..], @plan.saw.kerf)

@@ -18,16 +18,16 @@ pub fn has_needless_bar(plan: Plan) -> Bool {
 // Empties as many bars of each pattern as it can. The dearest go first, while there's most room.
 pub fn thinned(plan: Plan) -> List<Pattern> {
   var draft = Draft.new(plan), turns = List.filled_by(plan.layouts.size, at => Size(at))
-  turns.sort_by(at => -plan.price(plan.layouts[at].pattern.stock))
+  turns.sort_by(at => -plan.price(plan.layouts[at].pattern.row))
   for at in turns { draft.thin(at) }
 
   draft.lots
     .filter(lot => lot.bars > 0)
-    .map(lot => Pattern { stock: lot.stock, bars: lot.bars, cuts: draft.longest_first(lot.cuts) })
+    .map(lot => Pattern { row: lot.row, bars: lot.bars, cuts: draft.longest_first(lot.cuts) })
 }
 
 // Bars that are cut alike, of which there may be none left.
-type Lot { stock: Size, bars: Int, cuts: List<Cut>, remainder: Millimetres }
+type Lot { row: Size, bars: Int, cuts: List<Cut>, remainder: Millimetres }
 
 // `bars` bars each take the cut's pieces, which changes their remainders as it says.
 type Move { bars: Int, cut: Cut, from: Millimetres, to: Millimetres }
@@ -46,7 +46,7 @@ fn Draft.new(plan: Plan) -> Draft {
     (pattern, remainder) = (layout.pattern, layout.remainder)
     draft.recount(remainder, pattern.bars)
     draft.lots_left_with.get_or_insert(remainder, []).push(draft.lots.size)
-    draft.lots.push(Lot { stock: pattern.stock, bars: pattern.bars, cuts: pattern.cuts, remainder })
+    draft.lots.push(Lot { row: pattern.row, bars: pattern.bars, cuts: pattern.cuts, remainder })
   }
 
   draft
@@ -104,12 +104,12 @@ fn Draft.shortest_that_holds(self, length: Millimetres) -> (Millimetres, Int)? {
 
 // There's less to pay if the bars were bought. Otherwise the cost decides, and then fewer bars do.
 fn Draft.is_gain(self, lot: Lot, bars: Int, moves: [Move]) -> Bool {
-  if @plan.price(lot.stock) > 0 { return true }
+  if @plan.price(lot.row) > 0 { return true }
 
   saw = @plan.saw
   lost =
     moves.sum(move => i128(move.bars) * (cost.saved(move.from, saw) - cost.saved(move.to, saw)))
-  lost <= i128(bars) * cost.of_bar(@plan.supply[lot.stock], lot.remainder, saw)
+  lost <= i128(bars) * cost.of_bar(@plan.supply[lot.row], lot.remainder, saw)
 }
 
 // If one bar of the lot is needless, this bisects for how many can go with it.

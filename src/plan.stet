@@ -8,14 +8,14 @@ pub type Positive = Count where it >= 1
 // `count` pieces for the order at position `order` in the group.
 pub data Cut { order: Size, count: Positive }
 
-// `bars` bars from row `stock` of the plan's supply, which are all cut alike.
-pub data Pattern { stock: Size, bars: Positive, cuts: List<Cut> }
+// `bars` bars from one row of the plan's supply, which are all cut alike.
+pub data Pattern { row: Size, bars: Positive, cuts: List<Cut> }
 
 // A pattern, with what becomes of the rest of each of its bars.
 pub data Layout { pattern: Pattern, blade_loss: LengthOrZero, remainder: LengthOrZero }
 
 pub table Fault     | message: Str {
-  unknown_stock     | "it uses a bar that isn't in the rack"
+  unknown_row       | "it uses a bar that isn't in the rack"
   too_many_bars     | "it uses more bars than the rack holds"
   unknown_order     | "it cuts a piece that wasn't ordered"
   wrong_material    | "it cuts a piece from the wrong material"
@@ -56,7 +56,7 @@ pub type Plan {
   }
   // No bar is bought whose pieces would all fit one that's left unused in the rack.
   claim every layout in @layouts {
-    layout.pattern.stock < @group.rack.size
+    layout.pattern.row < @group.rack.size
       or fits_none_unused(layout.pattern.cuts, @group, @unused, @saw)
   }
   // No bar is bought while one of the same length is still on sale for less.
@@ -65,7 +65,7 @@ pub type Plan {
 // The blade takes its whole width after every piece, unless it runs off the end of the bar after
 // the last one. Lengths in claims are in hundredths of a millimetre.
 pub spec fn adds_up(layout: Layout, orders: [Order], rack: [Stock], saw: Saw) -> Bool {
-  stock = rack.get(layout.pattern.stock) else return false
+  stock = rack.get(layout.pattern.row) else return false
   cuts = layout.pattern.cuts
   pieces = cuts.sum(cut => cut.count)
   (blade_loss, remainder, kerf) = (layout.blade_loss.units, layout.remainder.units, saw.kerf.units)
@@ -76,7 +76,7 @@ pub spec fn adds_up(layout: Layout, orders: [Order], rack: [Stock], saw: Saw) ->
 }
 
 pub spec fn is_cut_into(layout: Layout, rack: [Stock]) -> Bool {
-  stock = rack.get(layout.pattern.stock) else return false
+  stock = rack.get(layout.pattern.row) else return false
   layout.pattern.cuts.size > 0 and layout.remainder < stock.length
 }
 
@@ -89,8 +89,8 @@ pub spec fn pieces_length(cuts: [Cut], orders: [Order]) -> Int {
 }
 
 pub spec fn is_right_material(pattern: Pattern, orders: [Order], rack: [Stock]) -> Bool {
-  pattern.stock < rack.size and every cut in pattern.cuts {
-    cut.order < orders.size and orders[cut.order].material == rack[pattern.stock].material
+  pattern.row < rack.size and every cut in pattern.cuts {
+    cut.order < orders.size and orders[cut.order].material == rack[pattern.row].material
   }
 }
 
@@ -102,8 +102,8 @@ pub spec fn pieces_from(cuts: [Cut], bars: Int, order: Int) -> Int {
   cuts.sum(cut => if cut.order == order { bars * cut.count } else { 0 })
 }
 
-pub spec fn bars_taken(layouts: [Layout], stock: Int) -> Int {
-  layouts.sum(layout => if layout.pattern.stock == stock { layout.pattern.bars } else { 0 })
+pub spec fn bars_taken(layouts: [Layout], row: Int) -> Int {
+  layouts.sum(layout => if layout.pattern.row == row { layout.pattern.bars } else { 0 })
 }
 
 pub spec fn is_out_of_stock(
@@ -179,7 +179,7 @@ pub fn Plan.checked(group: Group, saw: Saw, patterns: [Pattern], on_sale: [Listi
 
     prove every sound: Plan {
       if is_made_of(sound, group, saw, patterns, on_sale) {
-        pattern.bars <= unused[pattern.stock] and every order in 0..short.size {
+        pattern.bars <= unused[pattern.row] and every order in 0..short.size {
           pieces_from(pattern.cuts, pattern.bars, order) <= short[order]
         }
       }
@@ -189,8 +189,7 @@ pub fn Plan.checked(group: Group, saw: Saw, patterns: [Pattern], on_sale: [Listi
 
     layout = lay_out(pattern, group.orders, supply, saw)
     take_pieces(edit short, pattern)
-    unused[pattern.stock] =
-      Count.of(unused[pattern.stock] - pattern.bars) else fail Fault.too_many_bars
+    unused[pattern.row] = Count.of(unused[pattern.row] - pattern.bars) else fail Fault.too_many_bars
     layouts.push(layout)
   }
 
@@ -201,7 +200,7 @@ pub fn Plan.checked(group: Group, saw: Saw, patterns: [Pattern], on_sale: [Listi
   }
 
   for layout in layouts {
-    if layout.pattern.stock < group.rack.size { continue }
+    if layout.pattern.row < group.rack.size { continue }
     if could_take(layout.pattern.cuts, group, unused, saw) { fail Fault.needless_purchase }
   }
 
@@ -226,7 +225,7 @@ pub spec fn is_sequel(plan: Plan, first: Plan, purchases: [Pattern]) -> Bool {
     and (every at, layout in first.layouts { plan.layouts[at].pattern == layout.pattern })
     and every at, purchase in purchases {
       pattern = plan.layouts[first.layouts.size + at].pattern
-      pattern.stock == first.group.rack.size + purchase.stock
+      pattern.row == first.group.rack.size + purchase.row
         and pattern.bars == purchase.bars
         and pattern.cuts == purchase.cuts
     }
@@ -251,8 +250,8 @@ pub fn Plan.followed_by(self, purchases: [Pattern], on_sale: [Listing]) -> Plan 
 
   var patterns = @layouts.map(layout => layout.pattern)
   for purchase in purchases {
-    if purchase.stock >= on_sale.size { fail Fault.unknown_stock }
-    patterns.push(Pattern { ..purchase, stock: @group.rack.size + purchase.stock })
+    if purchase.row >= on_sale.size { fail Fault.unknown_row }
+    patterns.push(Pattern { ..purchase, row: @group.rack.size + purchase.row })
   }
 
   Plan.checked(@group, @saw, patterns, on_sale)
@@ -260,7 +259,7 @@ pub fn Plan.followed_by(self, purchases: [Pattern], on_sale: [Listing]) -> Plan 
 
 // The bar that a pattern buys, or none if it takes its bars from the rack.
 pub fn Plan.bought(self, pattern: Pattern) -> read Listing? {
-  @on_sale.get(pattern.stock - @group.rack.size)
+  @on_sale.get(pattern.row - @group.rack.size)
 }
 
 // The price of one bar from a row of the supply, in cents. The rack's are free.
@@ -287,7 +286,7 @@ fn lay_out(pattern: Pattern, orders: [Order], rack: [Stock], saw: Saw) -> Layout
     }
   }
 
-  stock = rack.get(pattern.stock) else fail Fault.unknown_stock
+  stock = rack.get(pattern.row) else fail Fault.unknown_row
   if pattern.cuts.is_empty() { fail Fault.uncut_bar }
 
   // The last cut may run off the end of the bar, so `room` can fall below zero by one kerf.
@@ -406,6 +405,6 @@ proof fn first_layouts_use_less(layouts: [Layout], at: Int) {
       <= pieces_cut(layouts, order)
   }
 
-  claim bars_taken(layouts[..at], layouts[at].pattern.stock) + layouts[at].pattern.bars
-    <= bars_taken(layouts, layouts[at].pattern.stock)
+  claim bars_taken(layouts[..at], layouts[at].pattern.row) + layouts[at].pattern.bars
+    <= bars_taken(layouts, layouts[at].pattern.row)
 }

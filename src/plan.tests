@@ -26,7 +26,7 @@ test "each kind of wrong plan is refused" {
   pine = Order { ..order(100, 1), material: "pine" }
   group = oak([order(400, 3), pine], [bars(1000, 2), offcuts(450, 1)])
   from_offcut = pattern(1, 1, [(0, 1)])
-  expect Plan.checked(group, usual_saw, [pattern(2, 1, [(0, 1)])]) fails Fault.unknown_stock
+  expect Plan.checked(group, usual_saw, [pattern(2, 1, [(0, 1)])]) fails Fault.unknown_row
   expect Plan.checked(group, usual_saw, [pattern(1, 2, [(0, 1)])]) fails Fault.too_many_bars
   expect Plan.checked(group, usual_saw, [from_offcut, from_offcut]) fails Fault.too_many_bars
   expect Plan.checked(group, usual_saw, [pattern(0, 1, [(2, 1)])]) fails Fault.unknown_order
@@ -62,12 +62,7 @@ test "each kind of wrong purchase is refused" {
     on_sale,
   ) fails Fault.too_many_bars
   expect Plan.checked(group, usual_saw, [one_more], on_sale) fails Fault.needless_shortage
-  expect Plan.checked(
-    group,
-    usual_saw,
-    [pattern(1, 1, [(0, 1)])],
-    on_sale,
-  ) fails Fault.unknown_stock
+  expect Plan.checked(group, usual_saw, [pattern(1, 1, [(0, 1)])], on_sale) fails Fault.unknown_row
 }
 
 test "a row is bought from only while it has bars, and a cheaper one of its length has none" {
@@ -88,7 +83,7 @@ test "a plan can be followed by purchases for what's still short, but by no more
   expect plan.still_short() == [order(900, 2), order(2000, 1)]
   expect plan.followed_by([pattern(0, 2, [(0, 1)])], on_sale).short == [0, 1]
   expect plan.followed_by([pattern(0, 3, [(0, 1)])], on_sale) fails Fault.too_many_pieces
-  expect plan.followed_by([pattern(1, 2, [(0, 1)])], on_sale) fails Fault.unknown_stock
+  expect plan.followed_by([pattern(1, 2, [(0, 1)])], on_sale) fails Fault.unknown_row
 }
 
 // Buys a bar for two pieces of 500.
@@ -122,7 +117,7 @@ test "a bar is laid out as it would be sawn" (pieces: List<Small>, length: u8, k
   group = oak(pieces.map(piece => order(Millimetres(piece), 1)), [bars(Millimetres(length), 1)])
   saw = Saw { kerf: Millimetres(kerf - 1), keep: 1 }
   cuts = List.filled_by(pieces.size, at => Cut { order: at, count: 1 })
-  patterns = [Pattern { stock: 0, bars: 1, cuts }]
+  patterns = [Pattern { row: 0, bars: 1, cuts }]
 
   var left = Int(length), dust = 0
   for piece in pieces {

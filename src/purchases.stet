@@ -46,8 +46,8 @@ pub fn for_plan(plan: Plan) -> List<Purchase> {
 
 // for_plan goes through the bars on sale by rows, and `amount_due` counts by layouts.
 spec fn due_before(plan: Plan, layouts: [Layout], row: Int) -> Int {
-  layouts.sum(layout => if layout.pattern.stock < row {
-    layout.pattern.bars * price_of_row(plan, layout.pattern.stock)
+  layouts.sum(layout => if layout.pattern.row < row {
+    layout.pattern.bars * price_of_row(plan, layout.pattern.row)
   } else {
     0
   })

@@ -17,6 +17,6 @@ def longest_first(group, kerf):
         for row in group.rack
     ]
     return [
-        Pattern(stock, bars, [Cut(order, count) for order, count in cuts])
-        for stock, bars, cuts in cutlist.longest_first(group.orders, rack, kerf)
+        Pattern(row, bars, [Cut(order, count) for order, count in cuts])
+        for row, bars, cuts in cutlist.longest_first(group.orders, rack, kerf)
     ]

@@ -49,7 +49,7 @@ fn saw_list(choice: Choice) -> Text {
 
 fn instructions(plan: Plan, layout: Layout) -> Text {
   pattern = layout.pattern
-  stock = plan.supply[pattern.stock]
+  stock = plan.supply[pattern.row]
   verb = if plan.bought(pattern) is none { "Take" } else { "Buy" }
   source = "{pattern.bars} {stock.kind.name}{if pattern.bars > 1 { "s" } else { "" }}"
   each_one = if pattern.bars > 1 { " each" } else { "" }

@@ -86,7 +86,7 @@ pub fn updated_rack(plan: Plan) -> List<Stock> {
     }
 
     if not plan.saw.saves(layout.remainder) { continue }
-    source = plan.supply[layout.pattern.stock]
+    source = plan.supply[layout.pattern.row]
     shelve(edit rack, Stock {
       ..source,
       kind: :offcut,
@@ -153,7 +153,7 @@ pub spec fn worth_of_one(stock: Stock) -> Int {
 
 pub spec fn worth_bought(plan: Plan) -> Int {
   plan.layouts.sum(
-    layout => if plan.on_sale.get(layout.pattern.stock - plan.group.rack.size) is some(bar) {
+    layout => if plan.on_sale.get(layout.pattern.row - plan.group.rack.size) is some(bar) {
       layout.pattern.bars * 10 * bar.length.units
     } else {
       0
@@ -166,7 +166,7 @@ pub spec fn taken(plan: Plan, sort: Stock) -> Int {
 }
 
 pub spec fn is_taken_as(plan: Plan, layout: Layout, sort: Stock) -> Bool {
-  source = plan.group.rack.get(layout.pattern.stock) else return false
+  source = plan.group.rack.get(layout.pattern.row) else return false
   is_alike(source, sort)
 }
 
@@ -175,7 +175,7 @@ pub spec fn saved(plan: Plan, layouts: [Layout], sort: Stock) -> Int {
 }
 
 pub spec fn is_saved_as(plan: Plan, layout: Layout, sort: Stock) -> Bool {
-  source = plan.supply.get(layout.pattern.stock) else return false
+  source = plan.supply.get(layout.pattern.row) else return false
   sort.material == source.material
     and sort.kind == :offcut
     and sort.length == layout.remainder

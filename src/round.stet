@@ -179,5 +179,5 @@ fn Round.cut(edit self, row: Size, fill: Fill) -> Pattern {
   }
 
   cuts.sort_by(cut => -@group.orders[cut.order].length.units)
-  Pattern { stock: row, bars, cuts }
+  Pattern { row: row, bars, cuts }
 }

@@ -25,8 +25,8 @@ pub fn listing(length: Length, price: Price, available: Count = 1_000_000_000) -
 pub fn oak(orders: [Order], rack: [Stock]) -> Group { Group { material: "oak", orders, rack } }
 
 // Each cut is an order's position and a count.
-pub fn pattern(stock: Size, times: Positive, cuts: [(Size, Positive)]) -> Pattern {
-  Pattern { stock, bars: times, cuts: cuts.map(((at, count)) => Cut { order: at, count }) }
+pub fn pattern(row: Size, times: Positive, cuts: [(Size, Positive)]) -> Pattern {
+  Pattern { row, bars: times, cuts: cuts.map(((at, count)) => Cut { order: at, count }) }
 }
 
 // Generated jobs have few lengths, so that they often tie and fit exactly.
@@ -81,7 +81,7 @@ pub fn has_needless_bar(plan: Plan) -> Bool {
       others[at] = max(others[at] - piece - plan.saw.kerf, 0)
     }
 
-    stock = plan.supply[layout.pattern.stock]
+    stock = plan.supply[layout.pattern.row]
     spared = if stock.kind == :bar { stock.length * 2 } else { stock.length }
     plan.bought(layout.pattern) is not none
       or saved(remainders, plan.saw) - saved(others, plan.saw) <= spared
@@ -101,7 +101,7 @@ pub fn careless_plan(edit rng: random.Rng, most_bars: Int) -> Plan {
     }
 
     var orders = List<Order>(), rack = List<Stock>(), patterns = List<Pattern>()
-    for stock in 0..rng.between(1, 5) {
+    for row in 0..rng.between(1, 5) {
       times = rng.between(1, if rng.chance(0.3) { 1 } else { most_bars })
       var cuts = List<Cut>(), length = Millimetres(rng.between(0, 8) * 50) - saw.kerf
       for _ in 0..rng.between(1, 2) {
@@ -112,7 +112,7 @@ pub fn careless_plan(edit rng: random.Rng, most_bars: Int) -> Plan {
       }
 
       rack.push(if rng.chance(0.5) { bars(length, times) } else { offcuts(length, times) })
-      patterns.push(Pattern { stock, bars: times, cuts })
+      patterns.push(Pattern { row, bars: times, cuts })
     }
 
     orders.push(order(Millimetres(rng.between(5, 20) * 50), rng.between(0, most_bars)))

@@ -203,9 +203,9 @@ fn paid_densities(plan: Plan) -> Map<Length, Paid> {
   asking = asking_prices(plan.on_sale)
   var paid = Map<Length, Paid>()
   for layout in plan.layouts {
-    stock = plan.supply[layout.pattern.stock]
+    stock = plan.supply[layout.pattern.row]
     used = stock.length - layout.remainder
-    spent = asking.get(layout.pattern.stock - plan.group.rack.size)
+    spent = asking.get(layout.pattern.row - plan.group.rack.size)
       else F64(cost.of_bar(stock, layout.remainder, plan.saw))
     density = spent / F64(used.units)
     for cut in layout.pattern.cuts {

@@ -78,8 +78,8 @@ test "on ordinary jobs it is no dearer than the old module, and saves at least 2
     before = Cost.of(Plan.checked(group, usual_saw, patterns))
     after = Cost.of(best_plan(group, usual_saw))
     expect after <= before
-    old_total += before.stock
-    new_total += after.stock
+    old_total += before.worth_used
+    new_total += after.worth_used
   }
 
   expect new_total * 100 <= old_total * 98
@@ -123,7 +123,7 @@ test "on small jobs it costs within 0.1% of the best plans, in all" {
     var loads = List.filled(rack.size, 0)
     best =
       least_cost(orders.map(it => it.length.units), rack, edit loads) else panic("two fit each bar")
-    searched = Cost.of(best_plan(oak(orders, rack), usual_saw)).stock
+    searched = Cost.of(best_plan(oak(orders, rack), usual_saw)).worth_used
     expect searched >= best
     found += searched
     least += best

@@ -124,12 +124,12 @@ fn Batch.fullest_mix(self, bar: Length, left: Mix, before: [Pieces]) -> Mix {
 fn Batch.patterns(self, group: Group, take bars: List<(Size, Mix)>) -> List<Pattern> {
   var longs = queue(group, @long), shorts = queue(group, @short), patterns = List<Pattern>()
   bars.sort_by(((row, mix)) => (row, -@length_of(mix), mix.longs))
-  for (stock, mix) in bars {
+  for (row, mix) in bars {
     cuts = next_cuts(edit longs, mix.longs) + next_cuts(edit shorts, mix.shorts)
-    if edit patterns.last() is some(last) and last.stock == stock and last.cuts == cuts {
+    if edit patterns.last() is some(last) and last.row == row and last.cuts == cuts {
       last.bars += 1
     } else if not cuts.is_empty() {
-      patterns.push(Pattern { stock, bars: 1, cuts })
+      patterns.push(Pattern { row, bars: 1, cuts })
     }
   }
 

@@ -23,7 +23,7 @@ proof fn first_not_taken(plan: Plan, rows: Int, sort: Stock) {
   claim not_taken(plan, rows, sort)
     == held(plan.group.rack[..rows], sort)
       - plan.layouts.sum(
-        layout => if layout.pattern.stock < rows and is_taken_as(plan, layout, sort) {
+        layout => if layout.pattern.row < rows and is_taken_as(plan, layout, sort) {
           layout.pattern.bars
         } else {
           0
@@ -42,7 +42,7 @@ spec fn unused_worth(plan: Plan, rows: Int) -> Int {
 
 spec fn taken_worth(layouts: [Layout], rack: [Stock], rows: Int) -> Int {
   layouts.sum(
-    layout => if layout.pattern.stock < rows and rack.get(layout.pattern.stock) is some(stock) {
+    layout => if layout.pattern.row < rows and rack.get(layout.pattern.row) is some(stock) {
       layout.pattern.bars * worth_of_one(stock)
     } else {
       0
