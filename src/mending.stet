@@ -3,7 +3,7 @@ import ./cost { Cost, is_cheaper }
 import ./job { Group, Order, Stock }
 import ./needless { has_needless_bar }
 import ./plan { Cut, Fault, Pattern, Plan, is_for }
-import ./round { Prices }
+import ./round { Ratings }
 
 // Fails only if the check finds a mistake in a pass, or if one gives no cheaper plan.
 pub fn mended(plan: Plan) -> Plan {
@@ -115,9 +115,13 @@ fn Tally.cut_what_is_short(edit self) {
   orders =
     List.filled_by(@short.size, at => Order { ..plan.group.orders[at], quantity: @short[at] })
   rack = List.filled_by(@unused.size, row => Stock { ..plan.supply[row], count: @unused[row] })
-  prices = Prices { densities: Map.of(orders, order => (order.length, 1.0)), favors_saving: false }
+  ratings = Ratings {
+    densities: Map.of(orders, order => (order.length, 1.0)),
+    favors_saving: false,
+  }
+
   rest = Group { material: plan.group.material, orders, rack }
-  for pattern in round.propose(rest, plan.saw, prices).patterns {
+  for pattern in round.propose(rest, plan.saw, ratings).patterns {
     @add(pattern.row, pattern.cuts, pattern.bars)
   }
 }

@@ -6,14 +6,14 @@ import ./knapsack { Fill, Item, Saving }
 import ./plan { Cut, Pattern }
 import ./supplier
 
-// How a round rates things. `densities` has the value per unit of each length that's ordered, on
-// the scale of `cost.worth`. An offcut's yield is multiplied by `offcut_appeal`. `asking` has what
-// each bar on sale is taken to cost, on the same scale.
-pub data Prices {
+// How a round rates things, all on the scale of `cost.worth`. `densities` has the value per unit of
+// each length that's ordered. An offcut's yield is multiplied by `offcut_appeal`. `sale_worths` has
+// the worth that each bar on sale is taken to use up.
+pub data Ratings {
   densities: Map<Length, F64>,
   favors_saving: Bool = true,
   offcut_appeal: F64 = 1.0,
-  asking: List<F64> = [],
+  sale_worths: List<F64> = [],
 }
 
 // `steps` is the work that it took.
@@ -30,7 +30,7 @@ type Round {
   saw: Saw,
   saving: Saving,
   offcut_appeal: F64,
-  asking: List<F64>,
+  sale_worths: List<F64>,
   items: List<Item>,
   queues: List<List<Size>>,
   wanted: List<Int>,
@@ -42,10 +42,10 @@ const steps_per_fill = 5000
 
 // Without `favors_saving`, every bar is filled until nothing more fits, so the plan passes its
 // check. With it, a piece may end up short although it fits a remainder.
-pub fn propose(group: Group, saw: Saw, prices: Prices, on_sale: [Listing] = []) -> Proposal {
-  require prices.asking.size == on_sale.size
+pub fn propose(group: Group, saw: Saw, ratings: Ratings, on_sale: [Listing] = []) -> Proposal {
+  require ratings.sale_worths.size == on_sale.size
 
-  var round = Round.new(group, saw, prices, on_sale), patterns = List<Pattern>()
+  var round = Round.new(group, saw, ratings, on_sale), patterns = List<Pattern>()
   var offers = List<Offer?>()
   for row in 0..round.supply.size { offers.push(round.offer(row)) }
 
@@ -85,19 +85,19 @@ fn best_row(offers: [Offer?]) -> Size? {
   if offers[row] is none { none } else { row }
 }
 
-fn Round.new(group: Group, saw: Saw, prices: Prices, on_sale: [Listing]) -> Round {
+fn Round.new(group: Group, saw: Saw, ratings: Ratings, on_sale: [Listing]) -> Round {
   var by_length = Map<Length, List<Size>>()
   for at, order in reverse group.orders {
     if order.quantity > 0 { by_length.get_or_insert(order.length, []).push(at) }
   }
 
   var items = List<Item>(), queues = List<List<Size>>()
-  for length in by_length.keys().sorted_by(it => (-prices.densities[it], -it.units)) {
+  for length in by_length.keys().sorted_by(it => (-ratings.densities[it], -it.units)) {
     queue = by_length[length]
     available = queue.sum(at => group.orders[at].quantity)
     items.push(Item {
       size: length.units + saw.kerf.units,
-      density: prices.densities[length],
+      density: ratings.densities[length],
       available,
     })
 
@@ -112,10 +112,10 @@ fn Round.new(group: Group, saw: Saw, prices: Prices, on_sale: [Listing]) -> Roun
     saw,
     saving: Saving {
       least: saw.keep.units + saw.kerf.units,
-      density: if prices.favors_saving { F64(cost.worth_per_hundredth(:offcut)) } else { 0.0 },
+      density: if ratings.favors_saving { F64(cost.worth_per_hundredth(:offcut)) } else { 0.0 },
     },
-    offcut_appeal: prices.offcut_appeal,
-    asking: prices.asking,
+    offcut_appeal: ratings.offcut_appeal,
+    sale_worths: ratings.sale_worths,
     items,
     queues,
     wanted: group.orders.map(order => order.quantity),
@@ -140,8 +140,8 @@ fn Round.offer(edit self, row: Size) -> Offer? {
   fill = try found
 
   // A bought bar is paid for in full, whatever is saved from it.
-  if @asking.get(row - @group.rack.size) is some(price) {
-    return Offer { fill, yield: fill.value / price }
+  if @sale_worths.get(row - @group.rack.size) is some(worth) {
+    return Offer { fill, yield: fill.value / worth }
   }
 
   remainder = Millimetres.units(fill.room - @saw.kerf.units)

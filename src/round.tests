@@ -2,13 +2,13 @@ import ./job { Order, Stock }
 import ./plan { Plan }
 import ./samples { SmallJob, bars, listing, oak, offcuts, order, pattern, usual_saw }
 
-fn even_prices(group: Group, favors_saving: Bool) -> Prices {
-  Prices { densities: Map.of(group.orders, it => (it.length, 10.0)), favors_saving }
+fn even_ratings(group: Group, favors_saving: Bool) -> Ratings {
+  Ratings { densities: Map.of(group.orders, it => (it.length, 10.0)), favors_saving }
 }
 
 fn patterns_for(orders: [Order], rack: [Stock], favors_saving: Bool = true) -> List<Pattern> {
   group = oak(orders, rack)
-  propose(group, usual_saw, even_prices(group, favors_saving)).patterns
+  propose(group, usual_saw, even_ratings(group, favors_saving)).patterns
 }
 
 test "a good pattern is repeated" {
@@ -34,22 +34,22 @@ test "orders of one length are served in turn" {
 
 test "a round that doesn't favor saving always passes the check" (job: SmallJob) {
   group = job.group()
-  _ = Plan.checked(group, job.saw(), propose(group, job.saw(), even_prices(group, false)).patterns)
+  _ = Plan.checked(group, job.saw(), propose(group, job.saw(), even_ratings(group, false)).patterns)
 }
 
 // Bars of 1000 and 600 are on sale.
-fn patterns_buying(orders: [Order], rack: [Stock], asking: [F64]) -> List<Pattern> {
+fn patterns_buying(orders: [Order], rack: [Stock], sale_worths: [F64]) -> List<Pattern> {
   group = oak(orders, rack)
-  prices = Prices { ..even_prices(group, false), asking }
-  propose(group, usual_saw, prices, [listing(1000, 1), listing(600, 1)]).patterns
+  ratings = Ratings { ..even_ratings(group, false), sale_worths }
+  propose(group, usual_saw, ratings, [listing(1000, 1), listing(600, 1)]).patterns
 }
 
-test "the bar that's bought gives the most for what's asked, whatever it leaves" {
+test "the bar that's bought gives the most for its worth, whatever it leaves" {
   expect patterns_buying([order(500, 1)], [], [99.0, 100.0]) == [pattern(0, 1, [(0, 1)])]
   expect patterns_buying([order(500, 1)], [], [100.0, 99.0]) == [pattern(1, 1, [(0, 1)])]
 }
 
-test "however little is asked, no bar is bought for pieces that fit one in the rack" {
+test "however low its worth, no bar is bought for pieces that fit one in the rack" {
   expect patterns_buying([order(400, 2)], [offcuts(803, 1)], [1.0, 1.0])
     == [pattern(0, 1, [(0, 2)])]
   expect patterns_buying([order(400, 2)], [offcuts(802.99, 1)], [1.0, 1.0])

@@ -8,7 +8,7 @@ import ./job { Group, Length, Listing, Millimetres, Saw, plenty }
 import ./mending
 import ./needless { has_needless_bar }
 import ./plan { Fault, Plan, is_for }
-import ./round { Prices }
+import ./round { Ratings }
 import ./two_lengths
 
 // The search counts steps and not time, so that the same job always gets the same plan.
@@ -21,13 +21,13 @@ pub fn best_plan(group: Group, saw: Saw) -> Plan {
     is_for(result, group, saw, []) and not has_needless_bar(result)
   }
 
-  var prices = Prices { densities: first_densities(group) }, rng = random.new(1), steps = 0
-  var best = run_round(group, saw, prices, edit steps), latest = copy best
+  var ratings = Ratings { densities: first_densities(group) }, rng = random.new(1), steps = 0
+  var best = run_round(group, saw, ratings, edit steps), latest = copy best
   for _ in 1..max_rounds {
     if steps >= max_steps { break }
-    correct(edit prices.densities, latest, edit rng)
-    prices.offcut_appeal = draw_offcut_appeal(edit rng)
-    latest = run_round(group, saw, prices, edit steps)
+    correct(edit ratings.densities, latest, edit rng)
+    ratings.offcut_appeal = draw_offcut_appeal(edit rng)
+    latest = run_round(group, saw, ratings, edit steps)
     if Cost.of(latest) < Cost.of(best) { best = latest }
   }
 
@@ -42,25 +42,27 @@ pub fn best_purchase(from_rack: Plan, on_sale: [Listing]) -> Plan {
   claim if succeeds { not has_needless_bar(result) }
 
   (group, saw) = (from_rack.group, from_rack.saw)
-  asking = asking_prices(on_sale)
+  sale_worths = worths_of_prices(on_sale)
   var densities = first_densities(group), rng = random.new(1), steps = 0
-  var prices = Prices { densities, favors_saving: false, asking }
+  var ratings = Ratings { densities, favors_saving: false, sale_worths }
   rest = Group { ..group, orders: from_rack.still_short(), rack: [] }
-  var best = from_rack.followed_by(round.propose(rest, saw, prices, on_sale).patterns, on_sale)
+  var best = from_rack.followed_by(round.propose(rest, saw, ratings, on_sale).patterns, on_sale)
   proof cost.fewer_short_is_less_length(best, from_rack)
   for rounds_run in 0..max_rounds {
     invariant length_short(best) <= length_short(from_rack)
 
     if steps >= max_steps { break }
-    if rounds_run > 0 { prices = draw_buying_prices(densities, asking, edit rng) }
+    if rounds_run > 0 {
+      ratings = draw_buying_ratings(densities, sale_worths, edit rng)
+    }
 
     // Every other round treats the few bars of a row that has run out as it does the rack's.
     reach = longest_to_rely_on(best, spares_scarce: rounds_run % 2 == 1)
-    put_longer_pieces_first(edit prices.densities, reach)
+    put_longer_pieces_first(edit ratings.densities, reach)
 
     // Prices can be so far apart that a piece's value is lost in rounding, and then even a packed
     // bar may have room for it. Such a round has no plan to offer.
-    latest = run_round(group, saw, prices, edit steps, on_sale) catch Fault.needless_shortage {
+    latest = run_round(group, saw, ratings, edit steps, on_sale) catch Fault.needless_shortage {
       continue
     }
 
@@ -86,18 +88,18 @@ fn exact_if_cheaper(best: Plan) -> Plan {
 fn run_round(
   group: Group,
   saw: Saw,
-  prices: Prices,
+  ratings: Ratings,
   edit steps: Int,
   on_sale: [Listing] = [],
 ) -> Plan {
   claim if succeeds { is_for(result, group, saw, on_sale) }
 
-  packing = Prices { ..prices, favors_saving: false }
-  thrifty = checked_round(group, saw, prices, edit steps, on_sale) catch Fault.needless_shortage {
+  packing = Ratings { ..ratings, favors_saving: false }
+  thrifty = checked_round(group, saw, ratings, edit steps, on_sale) catch Fault.needless_shortage {
     return checked_round(group, saw, packing, edit steps, on_sale)
   }
 
-  if not prices.favors_saving or not thrifty.has_shortage() { return thrifty }
+  if not ratings.favors_saving or not thrifty.has_shortage() { return thrifty }
   packed = checked_round(group, saw, packing, edit steps, on_sale)
   if Cost.of(packed) < Cost.of(thrifty) { packed } else { thrifty }
 }
@@ -105,13 +107,13 @@ fn run_round(
 fn checked_round(
   group: Group,
   saw: Saw,
-  prices: Prices,
+  ratings: Ratings,
   edit steps: Int,
   on_sale: [Listing] = [],
 ) -> Plan {
   claim if succeeds { is_for(result, group, saw, on_sale) }
 
-  proposal = round.propose(group, saw, prices, on_sale)
+  proposal = round.propose(group, saw, ratings, on_sale)
   steps += proposal.steps
   Plan.checked(group, saw, proposal.patterns, on_sale)
 }
@@ -138,7 +140,7 @@ fn draw_offcut_appeal(edit rng: random.Rng) -> F64 {
 }
 
 // Puts prices on the scale of `cost.worth`, so that the bar that's the best value costs its worth.
-fn asking_prices(on_sale: [Listing]) -> List<F64> {
+fn worths_of_prices(on_sale: [Listing]) -> List<F64> {
   rates = on_sale.map(bar => F64(bar.price.units) / F64(cost.worth(:bar, bar.length)))
   best_rate = rates.min() else return []
   on_sale.map(bar => F64(bar.price.units) / best_rate)
@@ -146,19 +148,23 @@ fn asking_prices(on_sale: [Listing]) -> List<F64> {
 
 // Bars are paid for whole, so the one that's the best value now may leave a dear one to buy last.
 // Rounds therefore vary how dear buying seems beside the rack, and each bar beside the others.
-fn draw_buying_prices(densities: Map<Length, F64>, asking: [F64], edit rng: random.Rng) -> Prices {
+fn draw_buying_ratings(
+  densities: Map<Length, F64>,
+  sale_worths: [F64],
+  edit rng: random.Rng,
+) -> Ratings {
   markup = 0.7 + 2.0 * rng.float()
   spread = if rng.chance(0.5) { 1.0 } else { 0.0 }
   shake = if rng.chance(0.5) { 0.3 } else { 0.0 }
-  var prices = Prices {
+  var ratings = Ratings {
     densities,
     favors_saving: rng.chance(0.3),
     offcut_appeal: draw_offcut_appeal(edit rng),
-    asking: asking.map(price => price * markup * (1.0 + spread * rng.float())),
+    sale_worths: sale_worths.map(worth => worth * markup * (1.0 + spread * rng.float())),
   }
 
-  for length in densities.keys() { prices.densities[length] *= 1.0 + shake * rng.float() }
-  prices
+  for length in densities.keys() { ratings.densities[length] *= 1.0 + shake * rng.float() }
+  ratings
 }
 
 // The longest bar on sale. With `spares_scarce`, a row doesn't count if the price list limits it
@@ -184,40 +190,40 @@ fn put_longer_pieces_first(edit densities: Map<Length, F64>, reach: Millimetres)
 // part keeps the rounds from going in circles.
 fn correct(edit densities: Map<Length, F64>, plan: Plan, edit rng: random.Rng) {
   rate = 0.1 + 0.4 * rng.float()
-  for length, paid in paid_densities(plan) {
+  for length, share in shares_of_cost(plan) {
     noise = 1.0 + jitter * (2.0 * rng.float() - 1.0)
-    target = paid.total / paid.pieces * long_piece_premium(length) * noise
+    target = share.total / share.pieces * long_piece_premium(length) * noise
     densities[length] += rate * (target - densities[length])
   }
 }
 
-type Paid { total: F64 = 0.0, pieces: F64 = 0.0 }
+type Share { total: F64 = 0.0, pieces: F64 = 0.0 }
 
-fn Paid.add(edit self, density: F64, pieces: Int) {
+fn Share.add(edit self, density: F64, pieces: Int) {
   @total += density * F64(pieces)
   @pieces += F64(pieces)
 }
 
 // Shares each bar's cost among its pieces. A piece that's short counts as a dear one.
-fn paid_densities(plan: Plan) -> Map<Length, Paid> {
-  asking = asking_prices(plan.on_sale)
-  var paid = Map<Length, Paid>()
+fn shares_of_cost(plan: Plan) -> Map<Length, Share> {
+  sale_worths = worths_of_prices(plan.on_sale)
+  var shares = Map<Length, Share>()
   for layout in plan.layouts {
     stock = plan.supply[layout.pattern.row]
     used = stock.length - layout.remainder
-    spent = asking.get(layout.pattern.row - plan.group.rack.size)
+    spent = sale_worths.get(layout.pattern.row - plan.group.rack.size)
       else F64(cost.of_bar(stock, layout.remainder, plan.saw))
     density = spent / F64(used.units)
     for cut in layout.pattern.cuts {
       length = plan.group.orders[cut.order].length
-      paid.get_or_insert(length, Paid {}).add(density, layout.pattern.bars * cut.count)
+      shares.get_or_insert(length, Share {}).add(density, layout.pattern.bars * cut.count)
     }
   }
 
   for at, order in plan.group.orders {
     if plan.short[at] == 0 { continue }
-    paid.get_or_insert(order.length, Paid {}).add(bar_density * short_premium, plan.short[at])
+    shares.get_or_insert(order.length, Share {}).add(bar_density * short_premium, plan.short[at])
   }
 
-  paid
+  shares
 }

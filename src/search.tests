@@ -8,7 +8,7 @@ test "later rounds find the plan that the first one misses" {
   group = oak([order(700, 4), order(247, 4)], [bars(1000, 9)])
   var steps = 0
   expect Cost.of(
-    run_round(group, usual_saw, Prices { densities: first_densities(group) }, edit steps)
+    run_round(group, usual_saw, Ratings { densities: first_densities(group) }, edit steps)
   ).bars == 5
   expect Cost.of(best_plan(group, usual_saw)).bars == 4
 }
