@@ -9,11 +9,11 @@ const max_pieces = 2000
 
 type Pieces = u16 where it <= max_pieces
 
-// How many long pieces, and how many short ones.
-data Mix { longs: Int, shorts: Int }
+// How many pieces there are of the longer length, and of the shorter.
+data Mix { longer: Int, shorter: Int }
 
-// A batch of one length has only short pieces.
-type Batch { long: Length, short: Length, wanted: Mix, saw: Saw }
+// A batch of one length counts all its pieces as the shorter.
+type Batch { longer_length: Length, shorter_length: Length, wanted: Mix, saw: Saw }
 
 // Returns patterns that cut the most length there is, and buy the fewest bars for that. It's none
 // if there are more pieces or lengths than a batch has, or if several lengths are on sale.
@@ -34,12 +34,19 @@ fn Batch.of(group: Group, saw: Saw) -> Batch? {
   }
 
   if wanted.size > 2 or wanted.values().sum() > max_pieces { return none }
-  (long, short) = (try wanted.keys().max(), try wanted.keys().min())
-  longs = if long == short { 0 } else { wanted[long] }
-  Batch { long, short, wanted: Mix { longs, shorts: wanted[short] }, saw }
+  (longer_length, shorter_length) = (try wanted.keys().max(), try wanted.keys().min())
+  longer = if longer_length == shorter_length { 0 } else { wanted[longer_length] }
+  Batch {
+    longer_length,
+    shorter_length,
+    wanted: Mix { longer, shorter: wanted[shorter_length] },
+    saw,
+  }
 }
 
-fn Batch.length_of(self, mix: Mix) -> Int { mix.longs * @long.units + mix.shorts * @short.units }
+fn Batch.length_of(self, mix: Mix) -> Int {
+  mix.longer * @longer_length.units + mix.shorter * @shorter_length.units
+}
 
 // The row of each single bar that may be needed: the rack's, from the longest down, and then those
 // on sale, from the cheapest up. No plan needs more bars from either than there are pieces.
@@ -47,7 +54,7 @@ fn Batch.bars_in_turn(self, supply: [Stock], rack_size: Size) -> List<Size> {
   var rows = List.filled_by(supply.size, row => Size(row)), bars = List<Size>()
   rows[..rack_size].sort_by(row => (-supply[row].length.units, supply[row].kind == :bar))
   for source in [rows[..rack_size], rows[rack_size..]] {
-    enough = bars.size + @wanted.longs + @wanted.shorts
+    enough = bars.size + @wanted.longer + @wanted.shorter
     for row in source {
       bars.grow_by(min(supply[row].count, enough - bars.size), row)
     }
@@ -56,22 +63,24 @@ fn Batch.bars_in_turn(self, supply: [Stock], rack_size: Size) -> List<Size> {
   bars
 }
 
-// For each number of long pieces that a bar holds, the most short ones that fit beside them.
+// For each number of longer pieces that a bar holds, the most shorter ones that fit beside them.
 fn Batch.fills(self, bar: Length) -> List<Mix> {
   kerf = @saw.kerf.units
-  (room, long, short) = (bar.units + kerf, @long.units + kerf, @short.units + kerf)
-  List.filled_by(min(room / long, @wanted.longs) + 1, longs => Mix {
-    longs,
-    shorts: min((room - longs * long) / short, @wanted.shorts),
+  room = bar.units + kerf
+  (longer_size, shorter_size) = (@longer_length.units + kerf, @shorter_length.units + kerf)
+  List.filled_by(min(room / longer_size, @wanted.longer) + 1, longer => Mix {
+    longer,
+    shorter: min((room - longer * longer_size) / shorter_size, @wanted.shorter),
   })
 }
 
 // Says what to cut from each of the first few bars, which are as few as give the most length.
 fn Batch.best_mixes(self, bars: [Length]) -> List<Mix> {
-  // `most[n][longs]` is the most short pieces that the first n bars give beside so many long ones.
+  // `most[n][longer]` is the most shorter pieces that the first n bars give beside so many longer
+  // ones.
   var most: List<List<Pieces>> = [[0]]
   for at, bar in bars {
-    if most[at].get(@wanted.longs) is some(shorts) and shorts == @wanted.shorts { break }
+    if most[at].get(@wanted.longer) is some(shorter) and shorter == @wanted.shorter { break }
     most.push(@with_bar(most[at], bar))
   }
 
@@ -82,7 +91,7 @@ fn Batch.best_mixes(self, bars: [Length]) -> List<Mix> {
   for at in reverse 0..bars_needed {
     mix = @fullest_mix(bars[at], left, most[at])
     mixes.push(mix)
-    left = Mix { longs: left.longs - mix.longs, shorts: left.shorts - mix.shorts }
+    left = Mix { longer: left.longer - mix.longer, shorter: left.shorter - mix.shorter }
   }
 
   mixes.reversed()
@@ -90,18 +99,18 @@ fn Batch.best_mixes(self, bars: [Length]) -> List<Mix> {
 
 // The mix with the most length, among those in a row of `most`.
 fn Batch.longest_mix(self, row: [Pieces]) -> Mix {
-  mixes = List.filled_by(row.size, longs => Mix { longs, shorts: row[longs] })
-  mixes.max_by(mix => @length_of(mix)) else panic("a row has an entry for no long pieces")
+  mixes = List.filled_by(row.size, longer => Mix { longer, shorter: row[longer] })
+  mixes.max_by(mix => @length_of(mix)) else panic("a row has an entry for no longer pieces")
 }
 
 // The next row of `most`.
 fn Batch.with_bar(self, before: [Pieces], bar: Length) -> List<Pieces> {
   fills = @fills(bar)
-  var after = List.filled(min(before.size + fills.size - 1, @wanted.longs + 1), Pieces(0))
+  var after = List.filled(min(before.size + fills.size - 1, @wanted.longer + 1), Pieces(0))
   for fill in fills {
-    for longs in 0..min(before.size, after.size - fill.longs) {
-      shorts = Pieces(min(Int(before[longs]) + fill.shorts, @wanted.shorts))
-      after[longs + fill.longs] = max(after[longs + fill.longs], shorts)
+    for longer in 0..min(before.size, after.size - fill.longer) {
+      shorter = Pieces(min(Int(before[longer]) + fill.shorter, @wanted.shorter))
+      after[longer + fill.longer] = max(after[longer + fill.longer], shorter)
     }
   }
 
@@ -112,9 +121,9 @@ fn Batch.with_bar(self, before: [Pieces], bar: Length) -> List<Pieces> {
 // keeps the patterns few, and gathers what's spare into a remainder that's worth saving.
 fn Batch.fullest_mix(self, bar: Length, left: Mix, before: [Pieces]) -> Mix {
   mixes = @fills(bar).filter_map(fill => {
-    shorts_before = try before.get(left.longs - fill.longs)
-    if fill.shorts + shorts_before < left.shorts { return none }
-    Mix { ..fill, shorts: min(fill.shorts, left.shorts) }
+    shorter_before = try before.get(left.longer - fill.longer)
+    if fill.shorter + shorter_before < left.shorter { return none }
+    Mix { ..fill, shorter: min(fill.shorter, left.shorter) }
   })
 
   mixes.max_by(mix => @length_of(mix)) else panic("one of the fills is how `left` was reached")
@@ -122,10 +131,12 @@ fn Batch.fullest_mix(self, bar: Length, left: Mix, before: [Pieces]) -> Mix {
 
 // Gives each bar's pieces to orders, from the top down, and joins the bars that come out alike.
 fn Batch.patterns(self, group: Group, take bars: List<(Size, Mix)>) -> List<Pattern> {
-  var longs = queue(group, @long), shorts = queue(group, @short), patterns = List<Pattern>()
-  bars.sort_by(((row, mix)) => (row, -@length_of(mix), mix.longs))
+  var longer = queue(group, @longer_length)
+  var shorter = queue(group, @shorter_length)
+  var patterns = List<Pattern>()
+  bars.sort_by(((row, mix)) => (row, -@length_of(mix), mix.longer))
   for (row, mix) in bars {
-    cuts = next_cuts(edit longs, mix.longs) + next_cuts(edit shorts, mix.shorts)
+    cuts = next_cuts(edit longer, mix.longer) + next_cuts(edit shorter, mix.shorter)
     if edit patterns.last() is some(last) and last.row == row and last.cuts == cuts {
       last.bars += 1
     } else if not cuts.is_empty() {
