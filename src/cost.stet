@@ -1,6 +1,7 @@
 // What a plan costs, so that two can be compared.
 import ./job { Kind, Millimetres, Saw, Stock }
 import ./plan { Layout, Plan }
+import ./supply { Supply, listing_of_row }
 
 // Costs are compared a field at a time, so no saving makes up for cutting less of the order.
 pub data Cost {
@@ -50,7 +51,7 @@ pub spec fn amount_due(plan: Plan) -> Int {
 }
 
 pub spec fn price_of_row(plan: Plan, row: Int) -> Int {
-  bar = plan.on_sale.get(row - plan.group.rack.size) else return 0
+  bar = listing_of_row(plan.supply, plan.on_sale, row) else return 0
   bar.price.units
 }
 
@@ -62,12 +63,14 @@ pub spec fn worth_lost(plan: Plan) -> Int {
     - 5 * length_saved(plan.layouts, plan.saw)
 }
 
-pub spec fn length_taken(layouts: [Layout], rack: [Stock], kind: Kind) -> Int {
-  layouts.sum(layout => if rack.get(layout.pattern.row) is some(stock) and stock.kind == kind {
-    layout.pattern.bars * stock.length.units
-  } else {
-    0
-  })
+pub spec fn length_taken(layouts: [Layout], supply: Supply, kind: Kind) -> Int {
+  layouts.sum(
+    layout => if supply.rows.get(layout.pattern.row) is some(stock) and stock.kind == kind {
+      layout.pattern.bars * stock.length.units
+    } else {
+      0
+    }
+  )
 }
 
 pub spec fn length_saved(layouts: [Layout], saw: Saw) -> Int {
@@ -131,9 +134,9 @@ pub fn Cost.of(plan: Plan) -> Cost {
   for at, order in plan.group.orders { cost.short += i128(plan.short[at]) * order.length.units }
 
   for layout in plan.layouts {
-    stock = plan.supply[layout.pattern.row]
+    stock = plan.supply.rows[layout.pattern.row]
     cost.worth_used += i128(layout.pattern.bars) * of_bar(stock, layout.remainder, plan.saw)
-    if plan.bought(layout.pattern) is some(bar) {
+    if plan.listing(layout.pattern.row) is some(bar) {
       cost.to_pay += i128(layout.pattern.bars) * bar.price.units
     }
 

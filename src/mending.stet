@@ -63,7 +63,7 @@ fn Tally.new(plan: Plan, patterns: [Pattern]) -> Tally {
     plan,
     bars: Map(),
     short: plan.group.orders.map(order => order.quantity),
-    unused: plan.supply.map(stock => stock.count),
+    unused: plan.supply.rows.map(stock => stock.count),
   }
 
   for pattern in patterns { tally.add(pattern.row, pattern.cuts, pattern.bars) }
@@ -114,7 +114,7 @@ fn Tally.cut_what_is_short(edit self) {
   plan = @plan
   orders =
     List.filled_by(@short.size, at => Order { ..plan.group.orders[at], quantity: @short[at] })
-  rack = List.filled_by(@unused.size, row => Stock { ..plan.supply[row], count: @unused[row] })
+  rack = List.filled_by(@unused.size, row => Stock { ..plan.supply.rows[row], count: @unused[row] })
   ratings = Ratings {
     densities: Map.of(orders, order => (order.length, 1.0)),
     favors_saving: false,
@@ -145,15 +145,15 @@ fn Tally.move_to_cheaper_bars(edit self) -> Bool {
 
 // The cheapest row that has a bar left to hold the pattern's pieces, if it's cheaper than its own.
 fn Tally.cheaper_row(self, pattern: Pattern) -> Size? {
-  price = @plan.price(pattern.row)
-  if price == 0 { return none }
+  if not @plan.supply.is_bought(pattern.row) { return none }
 
+  price = @plan.price(pattern.row)
   (orders, kerf) = (@plan.group.orders[..], @plan.saw.kerf)
   needed = pattern.cuts.sum(cut => (orders[cut.order].length + kerf) * cut.count) - kerf
   var rows = List<Size>()
-  for row, stock in @plan.supply {
+  for row, stock in @plan.supply.rows {
     if @unused[row] > 0 and stock.length >= needed and @plan.price(row) < price { rows.push(row) }
   }
 
-  rows.min_by(row => (@plan.price(row), @plan.supply[row].length))
+  rows.min_by(row => (@plan.price(row), @plan.supply.rows[row].length))
 }

@@ -104,12 +104,12 @@ fn Draft.shortest_that_holds(self, length: Millimetres) -> (Millimetres, Int)? {
 
 // There's less to pay if the bars were bought. Otherwise the cost decides, and then fewer bars do.
 fn Draft.is_gain(self, lot: Lot, bars: Int, moves: [Move]) -> Bool {
-  if @plan.price(lot.row) > 0 { return true }
+  if @plan.supply.is_bought(lot.row) { return true }
 
   saw = @plan.saw
   lost =
     moves.sum(move => i128(move.bars) * (cost.saved(move.from, saw) - cost.saved(move.to, saw)))
-  lost <= i128(bars) * cost.of_bar(@plan.supply[lot.row], lot.remainder, saw)
+  lost <= i128(bars) * cost.of_bar(@plan.supply.rows[lot.row], lot.remainder, saw)
 }
 
 // If one bar of the lot is needless, this bisects for how many can go with it.

@@ -1,7 +1,7 @@
 // A checked plan. A planner only proposes patterns, and a Plan is the one way from those to a saw
 // list, so no planner has to be trusted.
-import ./job { Count, Group, LengthOrZero, Listing, Millimetres, Order, Saw, Stock }
-import ./supplier { is_supply }
+import ./job { Count, Group, LengthOrZero, Listing, Millimetres, Order, Saw }
+import ./supply { Supply, is_rack_row, is_supply, row_of_listing }
 
 pub type Positive = Count where it >= 1
 
@@ -28,19 +28,18 @@ pub table Fault     | message: Str {
   needless_bar      | "it cuts a bar for pieces that fit its own remainders"
 }
 
-// `supply` has the group's rack and then the bars on sale, so a pattern buys its bars if its row is
-// past the rack's. `short` has a count for each order, and `unused` one for each row of the supply.
+// `short` has a count for each order, and `unused` one for each row of the supply.
 pub type Plan {
   pub readonly group: Group,
   pub readonly saw: Saw,
   pub readonly on_sale: List<Listing>,
-  pub readonly supply: List<Stock>,
+  pub readonly supply: Supply,
   pub readonly layouts: List<Layout>,
   pub readonly short: List<Count>,
   pub readonly unused: List<Count>,
 }
   claim is_supply(@supply, @group.rack, @on_sale)
-  claim @short.size == @group.orders.size and @unused.size == @supply.size
+  claim @short.size == @group.orders.size and @unused.size == @supply.rows.size
   // For every bar, the pieces, blade losses and remainder add up exactly to its length.
   claim every layout in @layouts { adds_up(layout, @group.orders, @supply, @saw) }
   // No bar is taken without being cut, so none is just turned into an offcut.
@@ -49,23 +48,23 @@ pub type Plan {
   claim every layout in @layouts { is_right_material(layout.pattern, @group.orders, @supply) }
   claim every at, order in @group.orders { pieces_cut(@layouts, at) + @short[at] == order.quantity }
   // No bar is used that the rack or the supplier doesn't hold, since a Count can't be negative.
-  claim every at, stock in @supply { bars_taken(@layouts, at) + @unused[at] == stock.count }
+  claim every at, stock in @supply.rows { bars_taken(@layouts, at) + @unused[at] == stock.count }
   // No piece that's short could be cut from a bar that's unused or on sale, or from a remainder.
   claim every at, order in @group.orders {
     @short[at] == 0 or is_out_of_stock(order.length, @supply, @unused, @layouts)
   }
   // No bar is bought whose pieces would all fit one that's left unused in the rack.
   claim every layout in @layouts {
-    layout.pattern.row < @group.rack.size
+    is_rack_row(@supply, layout.pattern.row)
       or fits_none_unused(layout.pattern.cuts, @group, @unused, @saw)
   }
   // No bar is bought while one of the same length is still on sale for less.
-  claim buys_cheapest_first(@on_sale, @unused[@group.rack.size..])
+  claim buys_cheapest_first(@on_sale, @supply, @unused)
 
 // The blade takes its whole width after every piece, unless it runs off the end of the bar after
 // the last one. Lengths in claims are in hundredths of a millimetre.
-pub spec fn adds_up(layout: Layout, orders: [Order], rack: [Stock], saw: Saw) -> Bool {
-  stock = rack.get(layout.pattern.row) else return false
+pub spec fn adds_up(layout: Layout, orders: [Order], supply: Supply, saw: Saw) -> Bool {
+  stock = supply.rows.get(layout.pattern.row) else return false
   cuts = layout.pattern.cuts
   pieces = cuts.sum(cut => cut.count)
   (blade_loss, remainder, kerf) = (layout.blade_loss.units, layout.remainder.units, saw.kerf.units)
@@ -75,8 +74,8 @@ pub spec fn adds_up(layout: Layout, orders: [Order], rack: [Stock], saw: Saw) ->
     and (remainder == 0 or blade_loss == pieces * kerf)
 }
 
-pub spec fn is_cut_into(layout: Layout, rack: [Stock]) -> Bool {
-  stock = rack.get(layout.pattern.row) else return false
+pub spec fn is_cut_into(layout: Layout, supply: Supply) -> Bool {
+  stock = supply.rows.get(layout.pattern.row) else return false
   layout.pattern.cuts.size > 0 and layout.remainder < stock.length
 }
 
@@ -88,9 +87,9 @@ pub spec fn pieces_length(cuts: [Cut], orders: [Order]) -> Int {
   })
 }
 
-pub spec fn is_right_material(pattern: Pattern, orders: [Order], rack: [Stock]) -> Bool {
-  pattern.row < rack.size and every cut in pattern.cuts {
-    cut.order < orders.size and orders[cut.order].material == rack[pattern.row].material
+pub spec fn is_right_material(pattern: Pattern, orders: [Order], supply: Supply) -> Bool {
+  pattern.row < supply.rows.size and every cut in pattern.cuts {
+    cut.order < orders.size and orders[cut.order].material == supply.rows[pattern.row].material
   }
 }
 
@@ -108,11 +107,11 @@ pub spec fn bars_taken(layouts: [Layout], row: Int) -> Int {
 
 pub spec fn is_out_of_stock(
   length: Millimetres,
-  rack: [Stock],
+  supply: Supply,
   unused: [Count],
   layouts: [Layout],
 ) -> Bool {
-  (every row, stock in rack { unused.get(row) == 0 or stock.length < length })
+  (every row, stock in supply.rows { unused.get(row) == 0 or stock.length < length })
     and (every layout in layouts { layout.remainder < length })
 }
 
@@ -122,11 +121,12 @@ pub spec fn fits_none_unused(cuts: [Cut], group: Group, unused: [Count], saw: Sa
   every row, stock in group.rack { unused.get(row) == 0 or stock.length.units < needed }
 }
 
-// `unsold` has what's left of each row that's on sale.
-pub spec fn buys_cheapest_first(on_sale: [Listing], unsold: [Count]) -> Bool {
+pub spec fn buys_cheapest_first(on_sale: [Listing], supply: Supply, unused: [Count]) -> Bool {
   every at, bar in on_sale {
-    unsold.get(at) == bar.available or every row, other in on_sale {
-      other.length != bar.length or other.price >= bar.price or unsold.get(row) == 0
+    unused.get(row_of_listing(supply, at)) == bar.available or every other_at, other in on_sale {
+      other.length != bar.length
+        or other.price >= bar.price
+        or unused.get(row_of_listing(supply, other_at)) == 0
     }
   }
 }
@@ -155,17 +155,19 @@ pub fn Plan.checked(group: Group, saw: Saw, patterns: [Pattern], on_sale: [Listi
     if is_made_of(sound, group, saw, patterns, on_sale) { succeeds }
   }
 
-  supply = supplier.supply(group.rack, on_sale)
+  supply = Supply.new(group.rack, on_sale)
   var layouts = List<Layout>()
   var short: List<Count> = group.orders.map(order => order.quantity)
-  var unused: List<Count> = supply.map(stock => stock.count)
+  var unused: List<Count> = supply.rows.map(stock => stock.count)
   for at, pattern in patterns {
     invariant every sound: Plan {
       if is_made_of(sound, group, saw, patterns, on_sale) { layouts == sound.layouts[..at] }
     }
 
     invariant every i, order in group.orders { pieces_cut(layouts, i) + short[i] == order.quantity }
-    invariant every row, stock in supply { bars_taken(layouts, row) + unused[row] == stock.count }
+    invariant every row, stock in supply.rows {
+      bars_taken(layouts, row) + unused[row] == stock.count
+    }
 
     // In a sound plan this pattern fits its bar, and there are bars and orders left for it.
     prove every sound: Plan {
@@ -200,11 +202,11 @@ pub fn Plan.checked(group: Group, saw: Saw, patterns: [Pattern], on_sale: [Listi
   }
 
   for layout in layouts {
-    if layout.pattern.row < group.rack.size { continue }
+    if not supply.is_bought(layout.pattern.row) { continue }
     if could_take(layout.pattern.cuts, group, unused, saw) { fail Fault.needless_purchase }
   }
 
-  if could_pay_less(on_sale, unused[group.rack.size..]) { fail Fault.needless_expense }
+  if could_pay_less(on_sale, supply, unused) { fail Fault.needless_expense }
 
   Plan { group, saw, on_sale, supply, layouts, short, unused }
 }
@@ -225,7 +227,7 @@ pub spec fn is_sequel(plan: Plan, first: Plan, purchases: [Pattern]) -> Bool {
     and (every at, layout in first.layouts { plan.layouts[at].pattern == layout.pattern })
     and every at, purchase in purchases {
       pattern = plan.layouts[first.layouts.size + at].pattern
-      pattern.row == first.group.rack.size + purchase.row
+      pattern.row == row_of_listing(plan.supply, purchase.row)
         and pattern.bars == purchase.bars
         and pattern.cuts == purchase.cuts
     }
@@ -248,45 +250,47 @@ pub fn Plan.followed_by(self, purchases: [Pattern], on_sale: [Listing]) -> Plan 
     if is_for(sound, @group, @saw, on_sale) and is_sequel(sound, self, purchases) { succeeds }
   }
 
+  supply = Supply.new(@group.rack, on_sale)
   var patterns = @layouts.map(layout => layout.pattern)
   for purchase in purchases {
     if purchase.row >= on_sale.size { fail Fault.unknown_row }
-    patterns.push(Pattern { ..purchase, row: @group.rack.size + purchase.row })
+    patterns.push(Pattern { ..purchase, row: supply.sale_row(purchase.row) })
   }
 
   Plan.checked(@group, @saw, patterns, on_sale)
 }
 
-// The bar that a pattern buys, or none if it takes its bars from the rack.
-pub fn Plan.bought(self, pattern: Pattern) -> read Listing? {
-  @on_sale.get(pattern.row - @group.rack.size)
-}
+// The listing that a row of the supply is bought from, or none if it's a row of the rack.
+pub fn Plan.listing(self, row: Size) -> read Listing? { @on_sale[try @supply.sale_position(row)] }
+
+// How many bars are left of each listing on sale.
+pub fn Plan.unsold(self) -> [Count] { @supply.sale_part(@unused) }
 
 // The price of one bar from a row of the supply, in cents. The rack's are free.
-pub fn Plan.price(self, row: Int) -> Int {
-  bar = @on_sale.get(row - @group.rack.size) else return 0
+pub fn Plan.price(self, row: Size) -> Int {
+  bar = @listing(row) else return 0
   bar.price.units
 }
 
-fn lay_out(pattern: Pattern, orders: [Order], rack: [Stock], saw: Saw) -> Layout {
+fn lay_out(pattern: Pattern, orders: [Order], supply: Supply, saw: Saw) -> Layout {
   claim if succeeds {
-    result.pattern == pattern and is_right_material(pattern, orders, rack)
+    result.pattern == pattern and is_right_material(pattern, orders, supply)
   }
 
   claim if succeeds {
-    adds_up(result, orders, rack, saw) and is_cut_into(result, rack)
+    adds_up(result, orders, supply, saw) and is_cut_into(result, supply)
   }
 
   claim every sound: Layout {
     if sound.pattern == pattern
-        and is_right_material(pattern, orders, rack)
-        and adds_up(sound, orders, rack, saw)
-        and is_cut_into(sound, rack) {
+        and is_right_material(pattern, orders, supply)
+        and adds_up(sound, orders, supply, saw)
+        and is_cut_into(sound, supply) {
       succeeds and result == sound
     }
   }
 
-  stock = rack.get(pattern.row) else fail Fault.unknown_row
+  stock = supply.rows.get(pattern.row) else fail Fault.unknown_row
   if pattern.cuts.is_empty() { fail Fault.uncut_bar }
 
   // The last cut may run off the end of the bar, so `room` can fall below zero by one kerf.
@@ -331,11 +335,11 @@ fn take_pieces(edit short: [Count], pattern: Pattern) {
   }
 }
 
-fn could_cut(length: Millimetres, rack: [Stock], unused: [Count], layouts: [Layout]) -> Bool {
-  require unused.size == rack.size
-  claim result == not is_out_of_stock(length, rack, unused, layouts)
+fn could_cut(length: Millimetres, supply: Supply, unused: [Count], layouts: [Layout]) -> Bool {
+  require unused.size == supply.rows.size
+  claim result == not is_out_of_stock(length, supply, unused, layouts)
 
-  for row, stock in rack {
+  for row, stock in supply.rows {
     if unused[row] > 0 and stock.length >= length { return true }
   }
 
@@ -365,14 +369,17 @@ fn could_take(cuts: [Cut], group: Group, unused: [Count], saw: Saw) -> Bool {
 }
 
 // Whether a bar that's bought is still on sale for less.
-fn could_pay_less(on_sale: [Listing], unsold: [Count]) -> Bool {
-  require unsold.size == on_sale.size
-  claim result == not buys_cheapest_first(on_sale, unsold)
+fn could_pay_less(on_sale: [Listing], supply: Supply, unused: [Count]) -> Bool {
+  proved require unused.size == row_of_listing(supply, on_sale.size)
+  claim result == not buys_cheapest_first(on_sale, supply, unused)
 
+  unsold = supply.sale_part(unused)
   for at, bar in on_sale {
     if unsold[at] == bar.available { continue }
-    for row, other in on_sale {
-      if other.length == bar.length and other.price < bar.price and unsold[row] > 0 { return true }
+    for other_at, other in on_sale {
+      if other.length == bar.length and other.price < bar.price and unsold[other_at] > 0 {
+        return true
+      }
     }
   }
 

@@ -1,4 +1,4 @@
-import ./job { Length }
+import ./job { Length, Stock }
 import ./samples { bars, listing, oak, offcuts, order, pattern, usual_saw }
 
 // The blade loss and the remainder when two pieces of 500 are cut from a bar.
@@ -47,7 +47,7 @@ test "a pattern past the rack's rows buys its bars" {
   patterns = [pattern(0, 1, [(0, 1)]), pattern(2, 2, [(0, 1)])]
   plan = Plan.checked(group, usual_saw, patterns, [listing(2000, 9), listing(950, 4)])
   expect plan.short == [0] and plan.unused == [0, 1_000_000_000, 999_999_998]
-  expect plan.bought(patterns[0]) is none and plan.bought(patterns[1]) == listing(950, 4)
+  expect plan.listing(patterns[0].row) is none and plan.listing(patterns[1].row) == listing(950, 4)
 }
 
 test "each kind of wrong purchase is refused" {

@@ -8,7 +8,8 @@ import ./needless { has_needless_bar }
 import ./old_module { OldModule }
 import ./plan { Fault, Pattern, Plan, is_for }
 import ./search
-import ./supplier { is_on_sale, is_supply }
+import ./supplier { is_on_sale }
+import ./supply { is_stock_for }
 
 pub table Planner | title: Str {
   old_module      | "the old module"
@@ -124,7 +125,7 @@ pub spec fn is_no_worse_than_sequel(choice: Choice, first: Plan) -> Bool {
   on_sale = choice.plan.on_sale
   any OldModule.longest_first(asked, kerf) returned answer {
     asked.orders == first.still_short()
-      and is_supply(asked.rack, [], on_sale)
+      and is_stock_for(asked.rack, on_sale)
       and kerf == first.saw.kerf
       and if answer is :ok(purchases) and first.followed_by(purchases, on_sale) returns plan {
         not is_cheaper(plan, choice.plan) and accounts_for(choice, :old_module, plan)
@@ -370,7 +371,7 @@ fn old_purchase(from_rack: Attempt, on_sale: [Listing]) -> Attempt {
   }
 
   :passed(first) = from_rack else return from_rack
-  rest = Group { ..first.group, orders: first.still_short(), rack: supplier.supply([], on_sale) }
+  rest = Group { ..first.group, orders: first.still_short(), rack: supply.as_stock(on_sale) }
   purchases = ask_old_module(rest, first.saw) catch why { return :rejected(why) }
   :passed(first.followed_by(purchases, on_sale) catch fault { return :rejected(:wrong(fault)) })
 }

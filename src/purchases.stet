@@ -3,6 +3,7 @@ import ./cost { amount_due, price_of_row }
 import ./job { Listing }
 import ./plan { Layout, Plan, Positive, bars_taken }
 import ./planning { Choice }
+import ./supply { row_of_listing }
 
 // One line of the order. Amounts are in cents.
 pub data Purchase { bar: Listing, count: Positive, amount: Int }
@@ -18,7 +19,7 @@ pub spec fn is_order_for(purchases: [Purchase], plan: Plan) -> Bool {
 }
 
 pub spec fn bars_bought(plan: Plan, at: Int) -> Int {
-  bars_taken(plan.layouts, plan.group.rack.size + at)
+  bars_taken(plan.layouts, row_of_listing(plan.supply, at))
 }
 
 pub fn for_plan(plan: Plan) -> List<Purchase> {
@@ -31,11 +32,11 @@ pub fn for_plan(plan: Plan) -> List<Purchase> {
   var purchases = List<Purchase>()
   for at, bar in plan.on_sale {
     invariant purchases.sum(purchase => purchase.amount)
-      == due_before(plan, plan.layouts, plan.group.rack.size + at)
+      == due_before(plan, plan.layouts, row_of_listing(plan.supply, at))
 
-    row = plan.group.rack.size + at
+    row = plan.supply.sale_row(at)
     proof one_more_row(plan, plan.layouts, row)
-    count = plan.supply[row].count - plan.unused[row]
+    count = plan.supply.rows[row].count - plan.unused[row]
     if count > 0 {
       purchases.push(Purchase { bar, count, amount: count * bar.price.units })
     }

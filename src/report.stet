@@ -40,7 +40,7 @@ fn saw_list(choice: Choice) -> Text {
   text.add(" ({choice.planner.other().title}: {rival})\n")
 
   // Bars from the rack come first, so that sawing can start before the delivery.
-  for layout in plan.layouts.sorted_by(it => plan.bought(it.pattern) is not none) {
+  for layout in plan.layouts.sorted_by(it => plan.supply.is_bought(it.pattern.row)) {
     text.add(instructions(plan, layout))
   }
 
@@ -49,8 +49,8 @@ fn saw_list(choice: Choice) -> Text {
 
 fn instructions(plan: Plan, layout: Layout) -> Text {
   pattern = layout.pattern
-  stock = plan.supply[pattern.row]
-  verb = if plan.bought(pattern) is none { "Take" } else { "Buy" }
+  stock = plan.supply.rows[pattern.row]
+  verb = if plan.supply.is_bought(pattern.row) { "Buy" } else { "Take" }
   source = "{pattern.bars} {stock.kind.name}{if pattern.bars > 1 { "s" } else { "" }}"
   each_one = if pattern.bars > 1 { " each" } else { "" }
 

@@ -6,6 +6,7 @@ import ./grouping { is_grouping }
 import ./job { Count, Order, Stock }
 import ./plan { Layout, Plan, bars_taken }
 import ./planning { Choice }
+import ./supply { is_rack_row, listing_of_row }
 
 // Of each sort of bar, `after` has what `before` had, less those that the saw lists take from it,
 // plus the remainders that they save, whether from those bars or from bought ones.
@@ -86,7 +87,7 @@ pub fn updated_rack(plan: Plan) -> List<Stock> {
     }
 
     if not plan.saw.saves(layout.remainder) { continue }
-    source = plan.supply[layout.pattern.row]
+    source = plan.supply.rows[layout.pattern.row]
     shelve(edit rack, Stock {
       ..source,
       kind: :offcut,
@@ -153,7 +154,7 @@ pub spec fn worth_of_one(stock: Stock) -> Int {
 
 pub spec fn worth_bought(plan: Plan) -> Int {
   plan.layouts.sum(
-    layout => if plan.on_sale.get(layout.pattern.row - plan.group.rack.size) is some(bar) {
+    layout => if listing_of_row(plan.supply, plan.on_sale, layout.pattern.row) is some(bar) {
       layout.pattern.bars * 10 * bar.length.units
     } else {
       0
@@ -166,8 +167,8 @@ pub spec fn taken(plan: Plan, sort: Stock) -> Int {
 }
 
 pub spec fn is_taken_as(plan: Plan, layout: Layout, sort: Stock) -> Bool {
-  source = plan.group.rack.get(layout.pattern.row) else return false
-  is_alike(source, sort)
+  source = plan.supply.rows.get(layout.pattern.row) else return false
+  is_rack_row(plan.supply, layout.pattern.row) and is_alike(source, sort)
 }
 
 pub spec fn saved(plan: Plan, layouts: [Layout], sort: Stock) -> Int {
@@ -175,7 +176,7 @@ pub spec fn saved(plan: Plan, layouts: [Layout], sort: Stock) -> Int {
 }
 
 pub spec fn is_saved_as(plan: Plan, layout: Layout, sort: Stock) -> Bool {
-  source = plan.supply.get(layout.pattern.row) else return false
+  source = plan.supply.rows.get(layout.pattern.row) else return false
   sort.material == source.material
     and sort.kind == :offcut
     and sort.length == layout.remainder

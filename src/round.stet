@@ -1,10 +1,10 @@
 // One round of the search. It builds a whole plan, a pattern at a time, by asking the knapsack
 // search how to fill each sort of bar and taking the one that gives the most value for its cost.
 import ./cost
-import ./job { Group, Length, Listing, Millimetres, Saw, Stock }
+import ./job { Group, Length, Listing, Millimetres, Saw }
 import ./knapsack { Fill, Item, Saving }
 import ./plan { Cut, Pattern }
-import ./supplier
+import ./supply { Supply }
 
 // How a round rates things, all on the scale of `cost.worth`. `densities` has the value per unit of
 // each length that's ordered. An offcut's yield is multiplied by `offcut_appeal`. `sale_worths` has
@@ -26,7 +26,7 @@ type Offer { fill: Fill, yield: F64 }
 // combination. `queues` has each item's unfinished orders, with the next to be cut last.
 type Round {
   group: read Group,
-  supply: List<Stock>,
+  supply: Supply,
   saw: Saw,
   saving: Saving,
   offcut_appeal: F64,
@@ -47,7 +47,7 @@ pub fn propose(group: Group, saw: Saw, ratings: Ratings, on_sale: [Listing] = []
 
   var round = Round.new(group, saw, ratings, on_sale), patterns = List<Pattern>()
   var offers = List<Offer?>()
-  for row in 0..round.supply.size { offers.push(round.offer(row)) }
+  for row in 0..round.supply.rows.size { offers.push(round.offer(row)) }
 
   // An offer only gets worse as pieces run out, so it needn't be renewed until it seems the best.
   while round.next_row(offers) is some(row) {
@@ -67,13 +67,13 @@ pub fn propose(group: Group, saw: Saw, ratings: Ratings, on_sale: [Listing] = []
 // The row with the best offer, except that no bar is bought for pieces that fit one in the rack.
 fn Round.next_row(self, offers: [Offer?]) -> Size? {
   row = try best_row(offers)
-  if row < @group.rack.size { return row }
+  if not @supply.is_bought(row) { return row }
 
   offer = offers[row] else panic("the best row has an offer")
-  needed = @supply[row].length.units - offer.fill.room
+  needed = @supply.rows[row].length.units - offer.fill.room
   for at, stock in @group.rack {
     if @held[at] > 0 and stock.length.units >= needed {
-      return best_row(offers[..@group.rack.size]) else row
+      return best_row(@supply.rack_part(offers)) else row
     }
   }
 
@@ -104,8 +104,8 @@ fn Round.new(group: Group, saw: Saw, ratings: Ratings, on_sale: [Listing]) -> Ro
     queues.push(queue)
   }
 
-  supply = supplier.supply(group.rack, on_sale)
-  held: List<Int> = supply.map(stock => stock.count)
+  supply = Supply.new(group.rack, on_sale)
+  held: List<Int> = supply.rows.map(stock => stock.count)
   Round {
     group,
     supply,
@@ -125,13 +125,15 @@ fn Round.new(group: Group, saw: Saw, ratings: Ratings, on_sale: [Listing]) -> Ro
 
 // Whether this row and the one before it have the same length on sale. That one is no dearer, so
 // this one makes no offer until that's sold out.
-fn Round.is_second_choice(self, row: Int) -> Bool {
-  @group.rack.size < row < @supply.size and @supply[row - 1].length == @supply[row].length
+fn Round.is_second_choice(self, row: Size) -> Bool {
+  at = @supply.sale_position(row) else return false
+  on_sale = @supply.sale_part(@supply.rows)
+  0 < at < on_sale.size and on_sale[at - 1].length == on_sale[at].length
 }
 
 fn Round.offer(edit self, row: Size) -> Offer? {
   if @held[row] == 0 or (@is_second_choice(row) and @held[row - 1] > 0) { return none }
-  stock = @supply[row]
+  stock = @supply.rows[row]
 
   // Every item has a kerf in its size, but the last piece needs none, so the bar gets one extra.
   var steps = steps_per_fill
@@ -140,8 +142,8 @@ fn Round.offer(edit self, row: Size) -> Offer? {
   fill = try found
 
   // A bought bar is paid for in full, whatever is saved from it.
-  if @sale_worths.get(row - @group.rack.size) is some(worth) {
-    return Offer { fill, yield: fill.value / worth }
+  if @supply.sale_position(row) is some(at) {
+    return Offer { fill, yield: fill.value / @sale_worths[at] }
   }
 
   remainder = Millimetres.units(fill.room - @saw.kerf.units)

@@ -81,10 +81,10 @@ pub fn has_needless_bar(plan: Plan) -> Bool {
       others[at] = max(others[at] - piece - plan.saw.kerf, 0)
     }
 
-    stock = plan.supply[layout.pattern.row]
+    stock = plan.supply.rows[layout.pattern.row]
+    is_bought = layout.pattern.row >= plan.group.rack.size
     spared = if stock.kind == :bar { stock.length * 2 } else { stock.length }
-    plan.bought(layout.pattern) is not none
-      or saved(remainders, plan.saw) - saved(others, plan.saw) <= spared
+    is_bought or saved(remainders, plan.saw) - saved(others, plan.saw) <= spared
   })
 }
 

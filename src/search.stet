@@ -171,7 +171,7 @@ fn draw_buying_ratings(
 // and the plan buys all that it has.
 fn longest_to_rely_on(plan: Plan, spares_scarce: Bool) -> Millimetres {
   for at, bar in plan.on_sale {
-    is_scarce = bar.available < plenty and plan.unused[plan.group.rack.size + at] == 0
+    is_scarce = bar.available < plenty and plan.unsold()[at] == 0
     if not (spares_scarce and is_scarce) { return bar.length }
   }
 
@@ -209,10 +209,13 @@ fn shares_of_cost(plan: Plan) -> Map<Length, Share> {
   sale_worths = worths_of_prices(plan.on_sale)
   var shares = Map<Length, Share>()
   for layout in plan.layouts {
-    stock = plan.supply[layout.pattern.row]
+    stock = plan.supply.rows[layout.pattern.row]
     used = stock.length - layout.remainder
-    spent = sale_worths.get(layout.pattern.row - plan.group.rack.size)
-      else F64(cost.of_bar(stock, layout.remainder, plan.saw))
+    spent = match plan.supply.sale_position(layout.pattern.row) {
+      some(at) => sale_worths[at]
+      none => F64(cost.of_bar(stock, layout.remainder, plan.saw))
+    }
+
     density = spent / F64(used.units)
     for cut in layout.pattern.cuts {
       length = plan.group.orders[cut.order].length

@@ -1,5 +1,5 @@
 // What the price list has on sale.
-import ./job { Listing, Material, Stock, plenty }
+import ./job { Listing, Material, plenty }
 
 // `on_sale` has the material's rows that aren't sold out, each as often as it's listed. One may be
 // left out only for a row of the same length that's no dearer and has all 1,000,000,000 bars.
@@ -80,24 +80,4 @@ spec fn is_kept_from(kept: [Listing], rows: [Listing]) -> Bool {
     times_listed(kept, row) == times_listed(rows, row)
       or (times_listed(kept, row) < times_listed(rows, row) and is_superseded(row, kept))
   }
-}
-
-// `rows` has the rack's rows, and then a row of full bars for each bar on sale.
-pub spec fn is_supply(rows: [Stock], rack: [Stock], on_sale: [Listing]) -> Bool {
-  rows.size == rack.size + on_sale.size and rows[..rack.size] == rack and every at, bar in on_sale {
-    rows[rack.size + at]
-      == Stock { material: bar.material, kind: :bar, length: bar.length, count: bar.available }
-  }
-}
-
-// All that a plan can cut from.
-pub fn supply(rack: [Stock], on_sale: [Listing]) -> List<Stock> {
-  claim is_supply(result, rack, on_sale)
-
-  rack + on_sale.map(bar => Stock {
-    material: bar.material,
-    kind: :bar,
-    length: bar.length,
-    count: bar.available,
-  })
 }

@@ -1,8 +1,8 @@
 // Plans a batch of one or two lengths exactly. Rounds of the search repeat their best pattern until
 // a length runs out, and so miss the mix of patterns that a large batch needs.
-import ./job { Group, Length, Listing, Saw, Stock }
+import ./job { Group, Length, Listing, Saw }
 import ./plan { Cut, Pattern }
-import ./supplier
+import ./supply { Supply }
 
 // The time and the memory grow with the square of this.
 const max_pieces = 2000
@@ -21,9 +21,9 @@ pub fn propose(group: Group, saw: Saw, on_sale: [Listing] = []) -> List<Pattern>
   batch = try Batch.of(group, saw)
   if on_sale.any(bar => bar.length != on_sale[0].length) { return none }
 
-  supply = supplier.supply(group.rack, on_sale)
-  rows = batch.bars_in_turn(supply, group.rack.size)
-  mixes = batch.best_mixes(rows.map(row => supply[row].length))
+  supply = Supply.new(group.rack, on_sale)
+  rows = batch.bars_in_turn(supply)
+  mixes = batch.best_mixes(rows.map(row => supply.rows[row].length))
   batch.patterns(group, List.filled_by(mixes.size, at => (rows[at], mixes[at])))
 }
 
@@ -50,13 +50,15 @@ fn Batch.length_of(self, mix: Mix) -> Int {
 
 // The row of each single bar that may be needed: the rack's, from the longest down, and then those
 // on sale, from the cheapest up. No plan needs more bars from either than there are pieces.
-fn Batch.bars_in_turn(self, supply: [Stock], rack_size: Size) -> List<Size> {
-  var rows = List.filled_by(supply.size, row => Size(row)), bars = List<Size>()
-  rows[..rack_size].sort_by(row => (-supply[row].length.units, supply[row].kind == :bar))
-  for source in [rows[..rack_size], rows[rack_size..]] {
+fn Batch.bars_in_turn(self, supply: Supply) -> List<Size> {
+  rows = List.filled_by(supply.rows.size, row => Size(row))
+  from_rack = supply.rack_part(rows)
+    .sorted_by(row => (-supply.rows[row].length.units, supply.rows[row].kind == :bar))
+  var bars = List<Size>()
+  for source in [from_rack[..], supply.sale_part(rows)] {
     enough = bars.size + @wanted.longer + @wanted.shorter
     for row in source {
-      bars.grow_by(min(supply[row].count, enough - bars.size), row)
+      bars.grow_by(min(supply.rows[row].count, enough - bars.size), row)
     }
   }
 

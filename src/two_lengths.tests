@@ -2,6 +2,7 @@ import ./cost { Cost }
 import ./job { Kind, Millimetres, Money }
 import ./plan { Plan }
 import ./samples { Few, SmallJob, Tens, bars, listing, oak, offcuts, order, pattern, usual_saw }
+import ./supplier
 
 test "a batch gets the mix of patterns that fits, and its orders are served in turn" {
   group = oak([order(650, 100), order(1700, 39), order(650, 15)], [bars(5000, 29)])
