@@ -2,10 +2,11 @@
 import cli
 import io
 import system
-import ./job { Length, LengthOrZero, Listing, Order, Saw, Stock }
+import ./choosing { Choice }
 import ./grouping { is_grouping }
+import ./job { Length, LengthOrZero, Listing, Order, Saw, Stock }
 import ./plan
-import ./planning { Choice }
+import ./planning
 import ./report
 import ./restock
 import ./sheets

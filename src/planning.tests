@@ -69,24 +69,6 @@ test "a piece is never cut from another material" {
   expect choices.all(choice => choice.plan.layouts.is_empty())
 }
 
-test "the cheaper plan is chosen, and the old one on a tie" {
-  group = oak([order(400, 2)], [bars(1000, 2)])
-  cheap = Attempt.passed(Plan.checked(group, usual_saw, [pattern(0, 1, [(0, 2)])]))
-  dear = Attempt.passed(Plan.checked(group, usual_saw, [pattern(0, 2, [(0, 1)])]))
-  wrong = Attempt.rejected(:wrong(:overfull_bar))
-  expect choose("oak", dear, cheap).planner == :search
-  expect choose("oak", cheap, dear).planner == :old_module
-  expect choose("oak", cheap, cheap).planner == :old_module
-  expect choose("oak", dear, wrong).planner == :old_module
-  expect choose("oak", wrong, wrong) fails NoPlan { .. }
-}
-
-test "if neither plan can be used, both reasons are given" {
-  no_plan = NoPlan { material: "oak", old_module: :raised("oops"), search: :wrong(:uncut_bar) }
-  expect "{no_plan}"
-    == "neither plan for oak can be used. The old module's: it stopped with an error: oops. The search's: it takes a bar and cuts nothing from it"
-}
-
 test "the old module buys for what its own plan leaves short, on the shortest bar that will do" {
   group = oak([order(3200, 1), order(2400, 2)], [offcuts(5000, 1)])
   on_sale = [listing(6000, 1), listing(2400, 9)]
@@ -169,15 +151,4 @@ test "the plan that's chosen has no needless bar, with or without a price list" 
     expect choice.rival is :beaten(_)
     expect not samples.has_needless_bar(choice.plan)
   }
-}
-
-test "the search beats an old plan that has a needless bar, even if its own plan is no better" {
-  group = oak([order(400, 2)], [bars(1000, 2), bars(3000, 2)])
-  cheap = Attempt.passed(Plan.checked(group, usual_saw, [pattern(0, 1, [(0, 2)])]))
-  wasteful = Attempt.passed(Plan.checked(group, usual_saw, [pattern(0, 2, [(0, 1)])]))
-  dear = Attempt.passed(Plan.checked(group, usual_saw, [pattern(1, 1, [(0, 2)])]))
-  wrong = Attempt.rejected(:wrong(:overfull_bar))
-  expect last_word(wasteful, each(wasteful, dear)) == cheap
-  expect last_word(cheap, dear) == dear
-  expect last_word(wasteful, wrong) == wrong and last_word(wrong, dear) == dear
 }

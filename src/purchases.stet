@@ -1,8 +1,8 @@
 // The order for the supplier.
+import ./choosing { Choice }
 import ./cost { amount_due, price_of_row }
 import ./job { Listing }
 import ./plan { Layout, Plan, Positive, bars_taken }
-import ./planning { Choice }
 import ./supply { row_of_listing }
 
 // One line of the order. Amounts are in cents.

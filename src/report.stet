@@ -1,9 +1,9 @@
 // The page that's printed: the saw list, what to buy, what's short, and the updated rack.
 import printf
+import ./choosing { Choice }
 import ./cost { Cost, money }
 import ./job { Order, plain }
 import ./plan { Layout, Plan }
-import ./planning { Choice }
 import ./purchases { Bill }
 import ./restock
 import ./sheets

@@ -1,6 +1,7 @@
 import ./job { Saw }
 import ./mending
 import ./old_module { OldModule }
+import ./planning
 import ./samples { SmallJob, bars, listing, oak, offcuts, order, pattern, usual_saw }
 import ./search
 

@@ -1,11 +1,11 @@
 // The rack as it will be once a plan has been cut.
 part proofs/restock
 
+import ./choosing { Choice }
 import ./cost { length_saved, length_taken, worth_lost }
 import ./grouping { is_grouping }
 import ./job { Count, Order, Stock }
 import ./plan { Layout, Plan, bars_taken }
-import ./planning { Choice }
 import ./supply { is_rack_row, listing_of_row }
 
 // Of each sort of bar, `after` has what `before` had, less those that the saw lists take from it,

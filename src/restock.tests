@@ -1,3 +1,4 @@
+import ./planning
 import ./samples { bars, listing, oak, offcuts, order, pattern, usual_saw }
 
 test "a remainder is saved if it's at least as long as the saw keeps" {
