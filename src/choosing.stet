@@ -1,7 +1,7 @@
 // Chooses between the two planners' attempts at one material, and records how the other fared.
 part specs/choosing
 
-import ./cost { Cost, is_cheaper, is_cost_of }
+import ./cost { Cost, is_cheaper, is_cost_of, length_short }
 import ./job { Material }
 import ./mending
 import ./needless { has_needless_bar }
@@ -32,6 +32,10 @@ pub Rejection is Shown {
 
 pub type Attempt = passed(Plan) | rejected(Rejection)
 
+pub fn Attempt.of(make_plan: fn() -> Plan fails Fault) -> Attempt {
+  :passed(make_plan() catch fault { return :rejected(:wrong(fault)) })
+}
+
 // What became of the plan that wasn't chosen.
 pub type Rival = beaten(Cost) | rejected(Rejection)
 
@@ -45,15 +49,49 @@ pub NoPlan is Shown {
   }
 }
 
-// On a tie, the workshop gets the plan that it's used to.
 pub fn choose(material: Material, by_old: Attempt, by_search: Attempt) -> Choice {
-  claim succeeds == (by_old is :passed(_) or by_search is :passed(_))
+  claim if succeeds { reports_both(result, by_old, by_search) }
   claim if succeeds {
-    (if result.planner == :search { by_search } else { by_old }) == :passed(result.plan)
+    is_same_job(result.plan, by_old) or is_same_job(result.plan, by_search)
   }
 
-  claim if succeeds and by_old is :passed(plan) { not is_cheaper(plan, result.plan) }
-  claim if succeeds and by_search is :passed(plan) { not is_cheaper(plan, result.plan) }
+  cheaper_of(material, by_old, found_or_mended(by_old, by_search))
+}
+
+// The search starts from `from_rack`, but the old module's plan may leave more short than that.
+pub fn choose_purchase(from_rack: Plan, by_old: Attempt, by_search: Attempt) -> Choice {
+  proved require if by_search is :passed(plan) { length_short(plan) <= length_short(from_rack) }
+  claim if succeeds { reports_both(result, by_old, by_search) }
+  claim if succeeds {
+    is_same_job(result.plan, by_old) or is_same_job(result.plan, by_search)
+  }
+
+  claim if succeeds { length_short(result.plan) <= length_short(from_rack) }
+
+  material = from_rack.group.material
+  choice = choose(material, by_old, by_search)
+  if (choice.planner, choice.rival) is (:old_module, :rejected(why))
+      and Cost.of(choice.plan).short > Cost.of(from_rack).short {
+    fail NoPlan { material, old_module: :more_short, search: why }
+  }
+
+  choice
+}
+
+// The old module's plan stays its own. So if that would win with a needless bar in it, the search
+// offers the same plan mended, in place of the one that it found.
+fn found_or_mended(by_old: Attempt, by_search: Attempt) -> Attempt {
+  claim is_found_or_mended(result, by_old, by_search)
+
+  (:passed(old_plan), :passed(found)) = (by_old, by_search) else return by_search
+  if Cost.of(found) < Cost.of(old_plan) or not has_needless_bar(old_plan) { return by_search }
+  Attempt.of(() => mending.mended(old_plan))
+}
+
+// On a tie, the workshop gets the plan that it's used to.
+fn cheaper_of(material: Material, by_old: Attempt, by_search: Attempt) -> Choice {
+  claim succeeds == (by_old is :passed(_) or by_search is :passed(_))
+  claim if succeeds { is_chosen_from(result, by_old, by_search) }
 
   match (by_old, by_search) {
     (:passed(old_plan), :passed(new_plan)) => {
@@ -72,14 +110,4 @@ pub fn choose(material: Material, by_old: Attempt, by_search: Attempt) -> Choice
       search: new_why,
     }
   }
-}
-
-// The old module's plan stays its own. So if that would win with a needless bar in it, the search
-// offers the same plan mended, in place of the one that it found.
-pub fn last_word(by_old: Attempt, by_search: Attempt) -> Attempt {
-  claim is_last_word(result, by_old, by_search)
-
-  (:passed(old_plan), :passed(own)) = (by_old, by_search) else return by_search
-  if Cost.of(own) < Cost.of(old_plan) or not has_needless_bar(old_plan) { return by_search }
-  :passed(mending.mended(old_plan) catch fault { return :rejected(:wrong(fault)) })
 }

@@ -5,11 +5,11 @@ test "the cheaper plan is chosen, and the old one on a tie" {
   cheap = Attempt.passed(Plan.checked(group, usual_saw, [pattern(0, 1, [(0, 2)])]))
   dear = Attempt.passed(Plan.checked(group, usual_saw, [pattern(0, 2, [(0, 1)])]))
   wrong = Attempt.rejected(:wrong(:overfull_bar))
-  expect choose("oak", dear, cheap).planner == :search
-  expect choose("oak", cheap, dear).planner == :old_module
-  expect choose("oak", cheap, cheap).planner == :old_module
-  expect choose("oak", dear, wrong).planner == :old_module
-  expect choose("oak", wrong, wrong) fails NoPlan { .. }
+  expect cheaper_of("oak", dear, cheap).planner == :search
+  expect cheaper_of("oak", cheap, dear).planner == :old_module
+  expect cheaper_of("oak", cheap, cheap).planner == :old_module
+  expect cheaper_of("oak", dear, wrong).planner == :old_module
+  expect cheaper_of("oak", wrong, wrong) fails NoPlan { .. }
 }
 
 test "if neither plan can be used, both reasons are given" {
@@ -24,7 +24,7 @@ test "the search beats an old plan that has a needless bar, even if its own plan
   wasteful = Attempt.passed(Plan.checked(group, usual_saw, [pattern(0, 2, [(0, 1)])]))
   dear = Attempt.passed(Plan.checked(group, usual_saw, [pattern(1, 1, [(0, 2)])]))
   wrong = Attempt.rejected(:wrong(:overfull_bar))
-  expect last_word(wasteful, each(wasteful, dear)) == cheap
-  expect last_word(cheap, dear) == dear
-  expect last_word(wasteful, wrong) == wrong and last_word(wrong, dear) == dear
+  expect found_or_mended(wasteful, each(wasteful, dear)) == cheap
+  expect found_or_mended(cheap, dear) == dear
+  expect found_or_mended(wasteful, wrong) == wrong and found_or_mended(wrong, dear) == dear
 }

@@ -3,14 +3,14 @@
 part specs/planning
 
 import ./choosing {
-  Attempt, Choice, NoPlan, Rejection, accounts_for, accounts_for_search, choose,
-  cuts_no_needless_bar, gives_account, is_chosen_from, last_word, reports_rejection,
+  Attempt, Choice, choose, choose_purchase, cuts_no_needless_bar, reports_found_or_mended,
+  reports_plan, reports_plan_or_rejection, reports_rejection,
 }
-import ./cost { Cost, is_cheaper, length_short }
+import ./cost { length_short }
 import ./grouping { is_grouping }
 import ./job { Group, Listing, Order, Saw, Stock }
 import ./old_module { OldModule }
-import ./plan { Pattern, Plan, is_for }
+import ./plan { Fault, Pattern, Plan, is_for }
 import ./search
 import ./supplier { is_on_sale }
 import ./supply { is_stock_for }
@@ -69,94 +69,54 @@ fn plan_group(group: Group, saw: Saw, price_list: [Listing]) -> Choice {
   claim if succeeds and result.plan.on_sale.is_empty() { OldModule.longest_first.calls.size == 1 }
 
   by_old = old_attempt(group, saw)
-  from_rack = plan_from_rack(group, saw, by_old)
-  prove is_no_worse_than_old(from_rack)
+  first_choice = choose(group.material, by_old, Attempt.of(() => search.best_plan(group, saw)))
+  prove is_for(first_choice.plan, group, saw, [])
+  prove cuts_no_needless_bar(first_choice)
+  prove is_no_worse_than_old(first_choice)
+  prove is_no_worse_than_search(first_choice)
 
+  from_rack = first_choice.plan
   on_sale = supplier.bars_on_sale(price_list, group.material)
-  if on_sale.is_empty() or not from_rack.plan.has_shortage() { return from_rack }
+  if on_sale.is_empty() or not from_rack.has_shortage() { return first_choice }
 
-  choice = plan_purchase(from_rack.plan, on_sale, old_purchase(by_old, on_sale))
+  bought_by_old = old_purchase(by_old, on_sale)
+  bought_by_search = Attempt.of(() => search.best_purchase(from_rack, on_sale))
+  prove if bought_by_old is :passed(plan) { is_for(plan, group, saw, on_sale) }
+  prove if bought_by_search is :passed(plan) { is_for(plan, group, saw, on_sale) }
+  choice = choose_purchase(from_rack, bought_by_old, bought_by_search)
+  prove reports_plan_or_rejection(choice, :old_module, bought_by_old)
+  prove not choice.plan.on_sale.is_empty()
   prove is_for(choice.plan, group, saw, on_sale)
-  prove buys_no_worse_than_old(choice)
+  prove is_no_worse_than_old(choice)
+  prove is_no_worse_than_search_purchase(choice, from_rack)
   prove price_list.has(on_sale[0]) and on_sale[0].material == group.material
-  prove may_buy(from_rack.plan, price_list)
-  prove follows_from(choice, from_rack, price_list)
+  prove may_buy(from_rack, price_list)
+  prove is_on_sale(choice.plan.on_sale, price_list, group.material)
+  prove follows_from(choice, first_choice, price_list)
   choice
-}
-
-fn plan_from_rack(group: Group, saw: Saw, by_old: Attempt) -> Choice {
-  proved require if by_old is :passed(plan) { is_for(plan, group, saw, []) }
-  claim if succeeds { is_for(result.plan, group, saw, []) }
-  claim if succeeds { gives_account(result, :old_module, by_old) }
-  claim if succeeds { is_no_worse_than_search(result) }
-  claim if succeeds { cuts_no_needless_bar(result) }
-
-  choose(group.material, by_old, last_word(by_old, search_attempt(group, saw)))
-}
-
-fn plan_purchase(from_rack: Plan, on_sale: [Listing], by_old: Attempt) -> Choice {
-  proved require if by_old is :passed(plan) {
-    is_for(plan, from_rack.group, from_rack.saw, on_sale)
-  }
-
-  claim if succeeds { is_for(result.plan, from_rack.group, from_rack.saw, on_sale) }
-  claim if succeeds { length_short(result.plan) <= length_short(from_rack) }
-  claim if succeeds { gives_account(result, :old_module, by_old) }
-  claim if succeeds { buys_no_worse_than_search(result, from_rack) }
-  claim if succeeds { cuts_no_needless_bar(result) }
-
-  choose_purchase(from_rack, by_old, last_word(by_old, search_purchase(from_rack, on_sale)))
-}
-
-// The search starts from `from_rack`, but the old module's plan may leave more short than that.
-fn choose_purchase(from_rack: Plan, by_old: Attempt, by_search: Attempt) -> Choice {
-  claim if succeeds { is_chosen_from(result, by_old, by_search) }
-  claim if succeeds { length_short(result.plan) <= length_short(from_rack) }
-  proved require if by_search is :passed(plan) { length_short(plan) <= length_short(from_rack) }
-
-  material = from_rack.group.material
-  if (by_old, by_search) is (:passed(plan), :rejected(why))
-      and Cost.of(plan).short > Cost.of(from_rack).short {
-    fail NoPlan { material, old_module: :more_short, search: why }
-  }
-
-  choose(material, by_old, by_search)
-}
-
-fn ask_old_module(group: Group, saw: Saw) -> List<Pattern> {
-  match OldModule.longest_first(group, saw.kerf) {
-    :ok(patterns) => patterns
-    :failed(error) => fail Rejection.raised(error.message)
-    :timed_out | :canceled | :malformed => fail Rejection.no_answer
-  }
 }
 
 fn old_attempt(group: Group, saw: Saw) -> Attempt {
   claim if result is :passed(plan) { is_for(plan, group, saw, []) }
 
-  patterns = ask_old_module(group, saw) catch why { return :rejected(why) }
-  :passed(Plan.checked(group, saw, patterns) catch fault { return :rejected(:wrong(fault)) })
+  ask_old_module(group, saw, patterns => Plan.checked(group, saw, patterns))
 }
 
-fn old_purchase(from_rack: Attempt, on_sale: [Listing]) -> Attempt {
+// The old module keeps its plan for the rack, and buys for the pieces that are still short.
+fn old_purchase(by_old: Attempt, on_sale: [Listing]) -> Attempt {
   claim if result is :passed(plan) {
-    from_rack is :passed(first) and is_for(plan, first.group, first.saw, on_sale)
+    by_old is :passed(first) and is_for(plan, first.group, first.saw, on_sale)
   }
 
-  :passed(first) = from_rack else return from_rack
+  :passed(first) = by_old else return by_old
   rest = Group { ..first.group, orders: first.still_short(), rack: supply.as_stock(on_sale) }
-  purchases = ask_old_module(rest, first.saw) catch why { return :rejected(why) }
-  :passed(first.followed_by(purchases, on_sale) catch fault { return :rejected(:wrong(fault)) })
+  ask_old_module(rest, first.saw, purchases => first.followed_by(purchases, on_sale))
 }
 
-fn search_attempt(group: Group, saw: Saw) -> Attempt {
-  claim if result is :passed(plan) { is_for(plan, group, saw, []) }
-
-  :passed(search.best_plan(group, saw) catch fault { return :rejected(:wrong(fault)) })
-}
-
-fn search_purchase(from_rack: Plan, on_sale: [Listing]) -> Attempt {
-  claim if result is :passed(plan) { is_for(plan, from_rack.group, from_rack.saw, on_sale) }
-
-  :passed(search.best_purchase(from_rack, on_sale) catch fault { return :rejected(:wrong(fault)) })
+fn ask_old_module(group: Group, saw: Saw, check: fn([Pattern]) -> Plan fails Fault) -> Attempt {
+  match OldModule.longest_first(group, saw.kerf) {
+    :ok(patterns) => Attempt.of(() => check(patterns))
+    :failed(error) => :rejected(:raised(error.message))
+    :timed_out | :canceled | :malformed => :rejected(:no_answer)
+  }
 }

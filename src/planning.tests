@@ -1,5 +1,7 @@
 import glue
 import random
+import ./choosing { NoPlan }
+import ./cost { Cost }
 import ./job { Millimetres, Money }
 import ./samples {
   SmallJob, SmallPrices, Tens, bars, listing, oak, offcuts, order, pattern, usual_saw,
@@ -35,7 +37,10 @@ test "both planners serve orders of one length from the top down" (job: SmallJob
     orders: job.orders.map(((tens, count)) => (Tens(tens % 3 * 7 + 3), count)),
   }.group()
 
-  for attempt in [old_attempt(group, job.saw()), search_attempt(group, job.saw())] {
+  for attempt in [
+    old_attempt(group, job.saw()),
+    Attempt.of(() => search.best_plan(group, job.saw())),
+  ] {
     :passed(plan) = attempt else panic("the plan was rejected")
     for at, later in group.orders {
       for earlier in 0..at {

@@ -52,10 +52,10 @@ fn Batch.length_of(self, mix: Mix) -> Int {
 // on sale, from the cheapest up. No plan needs more bars from either than there are pieces.
 fn Batch.bars_in_turn(self, supply: Supply) -> List<Size> {
   rows = List.filled_by(supply.rows.size, row => Size(row))
-  from_rack = supply.rack_part(rows)
+  rack_rows = supply.rack_part(rows)
     .sorted_by(row => (-supply.rows[row].length.units, supply.rows[row].kind == :bar))
   var bars = List<Size>()
-  for source in [from_rack[..], supply.sale_part(rows)] {
+  for source in [rack_rows[..], supply.sale_part(rows)] {
     enough = bars.size + @wanted.longer + @wanted.shorter
     for row in source {
       bars.grow_by(min(supply.rows[row].count, enough - bars.size), row)
