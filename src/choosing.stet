@@ -3,7 +3,7 @@ part specs/choosing
 
 import ./cost { Cost, is_cheaper, is_cost_of, length_short }
 import ./job { Material }
-import ./mending
+import ./mending { Stuck }
 import ./needless { has_needless_bar }
 import ./plan { Fault, Plan, is_for }
 
@@ -17,7 +17,7 @@ pub fn Planner.other(self) -> Planner {
 }
 
 // Why a planner's answer can't be used.
-pub type Rejection = no_answer | raised(Text) | wrong(Fault) | more_short
+pub type Rejection = no_answer | raised(Text) | wrong(Fault) | not_mended | more_short
 
 pub Rejection is Shown {
   fn text(self) -> Text {
@@ -25,6 +25,7 @@ pub Rejection is Shown {
       :no_answer => "it gave no usable answer"
       :raised(message) => "it stopped with an error: {message}"
       :wrong(fault) => fault.message
+      :not_mended => "it cuts a bar for pieces that fit its own remainders"
       :more_short => "it leaves more short than a plan that buys nothing"
     }
   }
@@ -32,8 +33,15 @@ pub Rejection is Shown {
 
 pub type Attempt = passed(Plan) | rejected(Rejection)
 
-pub fn Attempt.of(make_plan: fn() -> Plan fails Fault) -> Attempt {
-  :passed(make_plan() catch fault { return :rejected(:wrong(fault)) })
+pub fn Attempt.of(make_plan: fn() -> Plan fails Fault | Stuck) -> Attempt {
+  plan = make_plan() catch e {
+    return match e {
+      Fault(fault) => :rejected(:wrong(fault))
+      Stuck(_) => :rejected(:not_mended)
+    }
+  }
+
+  :passed(plan)
 }
 
 // What became of the plan that wasn't chosen.

@@ -28,3 +28,9 @@ test "the search beats an old plan that has a needless bar, even if its own plan
   expect found_or_mended(cheap, dear) == dear
   expect found_or_mended(wasteful, wrong) == wrong and found_or_mended(wrong, dear) == dear
 }
+
+test "an attempt is rejected with its reason if the check fails, or if mending is stuck" {
+  expect Attempt.of(() => fail Fault.overfull_bar) == :rejected(:wrong(:overfull_bar))
+  expect Attempt.of(() => fail Stuck {}) == :rejected(:not_mended)
+  expect "{Rejection.not_mended}" == "it cuts a bar for pieces that fit its own remainders"
+}

@@ -2,10 +2,13 @@
 import ./cost { Cost, is_cheaper }
 import ./job { Group, Order, Stock }
 import ./needless { has_needless_bar }
-import ./plan { Cut, Fault, Pattern, Plan, is_for }
+import ./plan { Cut, Pattern, Plan, is_for }
 import ./round { Ratings }
 
-// Fails only if the check finds a mistake in a pass, or if one gives no cheaper plan.
+// A pass gave no cheaper plan, though there's still a needless bar.
+pub data Stuck {}
+
+// Fails only if the check finds a mistake in a pass, or if it's stuck.
 pub fn mended(plan: Plan) -> Plan {
   claim if succeeds { is_for(result, plan.group, plan.saw, plan.on_sale) }
   claim if succeeds { not has_needless_bar(result) }
@@ -17,7 +20,7 @@ pub fn mended(plan: Plan) -> Plan {
   while has_needless_bar(best) {
     history.add(best)
     next = Plan.checked(plan.group, plan.saw, next_patterns(best, history), plan.on_sale)
-    if Cost.of(next) >= Cost.of(best) { fail Fault.needless_bar }
+    if Cost.of(next) >= Cost.of(best) { fail Stuck {} }
     best = next
   }
 

@@ -14,6 +14,7 @@ pub data Pattern { row: Size, bars: Positive, cuts: List<Cut> }
 // A pattern, with what becomes of the rest of each of its bars.
 pub data Layout { pattern: Pattern, blade_loss: LengthOrZero, remainder: LengthOrZero }
 
+// What the check can find wrong with a plan.
 pub table Fault     | message: Str {
   unknown_row       | "it uses a bar that isn't in the rack"
   too_many_bars     | "it uses more bars than the rack holds"
@@ -25,7 +26,6 @@ pub table Fault     | message: Str {
   needless_shortage | "it leaves out a piece that could be cut"
   needless_purchase | "it buys a bar for pieces that fit one in the rack"
   needless_expense  | "it buys a bar that's still on sale for less"
-  needless_bar      | "it cuts a bar for pieces that fit its own remainders"
 }
 
 // `short` has a count for each order, and `unused` one for each row of the supply.

@@ -15,7 +15,7 @@ import ./two_lengths
 const max_rounds = 400
 const max_steps = 200_000_000
 
-// Fails only if the check finds a mistake in one of its plans.
+// Fails only if the check finds a mistake in one of its plans, or if mending is stuck.
 pub fn best_plan(group: Group, saw: Saw) -> Plan {
   claim if succeeds {
     is_for(result, group, saw, []) and not has_needless_bar(result)
