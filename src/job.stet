@@ -40,6 +40,12 @@ pub data Saw { kerf: LengthOrZero, keep: Length }
 
 pub fn Saw.saves(self, remainder: Millimetres) -> Bool { remainder >= @keep }
 
+// The shortest bar that gives these pieces, which are listed as lengths and counts. The blade needs
+// room between them, but not after the last.
+pub fn Saw.length_needed(self, pieces: [(Length, Int)]) -> Millimetres {
+  pieces.sum(((length, count)) => (length + @kerf) * count) - @kerf
+}
+
 pub Order is csv.Csv
 pub Stock is csv.Csv
 

@@ -1,6 +1,6 @@
 // A checked plan. A planner only proposes patterns, and a Plan is the one way from those to a saw
 // list, so no planner has to be trusted.
-import ./job { Count, Group, LengthOrZero, Listing, Millimetres, Order, Saw }
+import ./job { Count, Group, Length, LengthOrZero, Listing, Millimetres, Order, Saw }
 import ./supply { Supply, is_rack_row, is_supply, row_of_listing }
 
 pub type Positive = Count where it >= 1
@@ -203,7 +203,7 @@ pub fn Plan.checked(group: Group, saw: Saw, patterns: [Pattern], on_sale: [Listi
 
   for layout in layouts {
     if not supply.is_bought(layout.pattern.row) { continue }
-    if could_take(layout.pattern.cuts, group, unused, saw) { fail Fault.needless_purchase }
+    if could_take(layout.pattern.cuts, group, supply, unused, saw) { fail Fault.needless_purchase }
   }
 
   if could_pay_less(on_sale, supply, unused) { fail Fault.needless_expense }
@@ -347,25 +347,20 @@ fn could_cut(length: Millimetres, supply: Supply, unused: [Count], layouts: [Lay
 }
 
 // Whether one unused bar or offcut in the rack could take all of these pieces.
-fn could_take(cuts: [Cut], group: Group, unused: [Count], saw: Saw) -> Bool {
-  require unused.size >= group.rack.size
+fn could_take(cuts: [Cut], group: Group, supply: Supply, unused: [Count], saw: Saw) -> Bool {
+  require unused.size == supply.rows.size
+  proved require supply.rack_part(supply.rows) == group.rack
   require every cut in cuts { cut.order < group.orders.size }
   claim result == not fits_none_unused(cuts, group, unused, saw)
 
-  var needed = -saw.kerf.units
-  for at, cut in cuts {
-    invariant needed
-      == pieces_length(cuts[..at], group.orders)
-        + (cuts[..at].sum(it => it.count) - 1) * saw.kerf.units
+  needed = saw.length_needed(pieces_of(cuts, group.orders))
+  prove needed.units
+    == pieces_length(cuts, group.orders) + (cuts.sum(cut => cut.count) - 1) * saw.kerf.units
+  supply.rack_holds(needed, unused)
+}
 
-    needed += cut.count * (group.orders[cut.order].length.units + saw.kerf.units)
-  }
-
-  for row, stock in group.rack {
-    if unused[row] > 0 and stock.length.units >= needed { return true }
-  }
-
-  false
+pub fn pieces_of(cuts: [Cut], orders: [Order]) -> List<(Length, Int)> {
+  cuts.map(cut => (orders[cut.order].length, cut.count))
 }
 
 // Whether a bar that's bought is still on sale for less.

@@ -1,7 +1,7 @@
 // One round of the search. It builds a whole plan, a pattern at a time, by asking the knapsack
 // search how to fill each sort of bar and taking the one that gives the most value for its cost.
 import ./cost
-import ./job { Group, Length, Listing, Millimetres, Saw }
+import ./job { Count, Group, Length, Listing, Millimetres, Saw }
 import ./knapsack { Fill, Item, Saving }
 import ./plan { Cut, Pattern }
 import ./supply { Supply }
@@ -23,7 +23,8 @@ pub data Proposal { patterns: List<Pattern>, steps: Int }
 type Offer { fill: Fill, yield: F64 }
 
 // Orders of one length are one item to the knapsack search, which would otherwise try them in every
-// combination. `queues` has each item's unfinished orders, with the next to be cut last.
+// combination. For each item, `lengths` has its length, and `queues` its unfinished orders, with
+// the next to be cut last.
 type Round {
   group: read Group,
   supply: Supply,
@@ -32,9 +33,10 @@ type Round {
   offcut_appeal: F64,
   sale_worths: List<F64>,
   items: List<Item>,
+  lengths: List<Length>,
   queues: List<List<Size>>,
   wanted: List<Int>,
-  held: List<Int>,
+  held: List<Count>,
   steps: Int = 0,
 }
 
@@ -70,14 +72,9 @@ fn Round.next_row(self, offers: [Offer?]) -> Size? {
   if not @supply.is_bought(row) { return row }
 
   offer = offers[row] else panic("the best row has an offer")
-  needed = @supply.rows[row].length.units - offer.fill.room
-  for at, stock in @group.rack {
-    if @held[at] > 0 and stock.length.units >= needed {
-      return best_row(@supply.rack_part(offers)) else row
-    }
-  }
-
-  row
+  needed = @saw.length_needed(offer.fill.picks.map(pick => (@lengths[pick.item], pick.count)))
+  if not @supply.rack_holds(needed, @held) { return row }
+  best_row(@supply.rack_part(offers)) else row
 }
 
 fn best_row(offers: [Offer?]) -> Size? {
@@ -91,8 +88,9 @@ fn Round.new(group: Group, saw: Saw, ratings: Ratings, on_sale: [Listing]) -> Ro
     if order.quantity > 0 { by_length.get_or_insert(order.length, []).push(at) }
   }
 
+  lengths = by_length.keys().sorted_by(it => (-ratings.densities[it], -it.units))
   var items = List<Item>(), queues = List<List<Size>>()
-  for length in by_length.keys().sorted_by(it => (-ratings.densities[it], -it.units)) {
+  for length in lengths {
     queue = by_length[length]
     available = queue.sum(at => group.orders[at].quantity)
     items.push(Item {
@@ -105,7 +103,7 @@ fn Round.new(group: Group, saw: Saw, ratings: Ratings, on_sale: [Listing]) -> Ro
   }
 
   supply = Supply.new(group.rack, on_sale)
-  held: List<Int> = supply.rows.map(stock => stock.count)
+  held: List<Count> = supply.rows.map(stock => stock.count)
   Round {
     group,
     supply,
@@ -117,6 +115,7 @@ fn Round.new(group: Group, saw: Saw, ratings: Ratings, on_sale: [Listing]) -> Ro
     offcut_appeal: ratings.offcut_appeal,
     sale_worths: ratings.sale_worths,
     items,
+    lengths,
     queues,
     wanted: group.orders.map(order => order.quantity),
     held,

@@ -1,6 +1,6 @@
 // All that a plan can cut from, as numbered rows. The rack's rows come first, and then there's a
 // row of full bars for each listing on sale. Other modules ask this one which is which.
-import ./job { Listing, Stock }
+import ./job { Count, Listing, Millimetres, Stock }
 
 pub type Supply { pub readonly rows: List<Stock>, rack_size: Size }
   claim @rack_size <= @rows.size
@@ -35,6 +35,18 @@ pub fn Supply.sale_row(self, position: Size) -> Size { @rack_size + position }
 pub fn Supply.rack_part<T>(self, by_row: [T]) -> [T] { by_row[..@rack_size] }
 
 pub fn Supply.sale_part<T>(self, by_row: [T]) -> [T] { by_row[@rack_size..] }
+
+// Whether the rack has a bar or an offcut left of at least this length.
+pub fn Supply.rack_holds(self, length: Millimetres, unused: [Count]) -> Bool {
+  claim result
+    == not every row, stock in @rows[..@rack_size] { unused.get(row) == 0 or stock.length < length }
+
+  for row, stock in @rack_part(@rows) {
+    if unused[row] > 0 and stock.length >= length { return true }
+  }
+
+  false
+}
 
 // Claims use the terms below, which share no code with the methods.
 pub spec fn is_supply(supply: Supply, rack: [Stock], on_sale: [Listing]) -> Bool {

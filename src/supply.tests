@@ -18,3 +18,8 @@ test "a list with an item for each row divides where the rack ends" {
   (supply, by_row) = (two_of_each(), [10, 11, 12, 13])
   expect supply.rack_part(by_row) == [10, 11] and supply.sale_part(by_row) == [12, 13]
 }
+
+test "the rack holds a length only in a row that has a bar left, whatever is on sale" {
+  expect two_of_each().rack_holds(850, [0, 1, 3, 7])
+  expect not two_of_each().rack_holds(850.01, [0, 1, 3, 7])
+}
