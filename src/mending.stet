@@ -1,4 +1,8 @@
 // Rids a plan of its needless bars, and puts the bars that this frees to use.
+//
+// Each pass has two halves, which hold the unchecked plan in different shapes. needless.stet moves
+// pieces between bars, so its Draft finds bars by their remainders. The rest only counts whole
+// bars, so a Tally joins those that are cut alike, which lets one plan be subtracted from another.
 import ./cost { Cost, is_cheaper }
 import ./job { Group, Order, Stock }
 import ./needless { has_needless_bar }
@@ -29,12 +33,11 @@ pub fn mended(plan: Plan) -> Plan {
 
 // A bar that's freed and cut again may leave room for the pieces of just one more, and so on
 // through a billion bars. So whatever the last few passes have done is repeated for as long as it
-// can be.
+// can be. The spare bars are used first, since cutting them is a part of what's repeated.
 fn next_patterns(plan: Plan, history: History) -> List<Pattern> {
   var tally = Tally.new(plan, needless.thinned(plan))
   tally.use_spare_bars()
   for patterns in history.earlier { tally.repeat_change_from(Tally.new(plan, patterns)) }
-  tally.use_spare_bars()
   tally.patterns()
 }
 
@@ -91,7 +94,8 @@ fn Tally.patterns(self) -> List<Pattern> {
 }
 
 // Each part of a cost is a sum over the bars, so a change that made the plan cheaper does so again.
-// It can be repeated until a pattern, an order or a row of the supply runs out.
+// It can be repeated until a pattern, an order or a row of the supply runs out. Only counts that
+// are already above zero can grow, so this leaves nothing new for `use_spare_bars` to do.
 fn Tally.repeat_change_from(edit self, earlier: Tally) {
   var changes = copy @bars
   for way, bars in earlier.bars { changes.get_or_insert(way, 0) -= bars }
@@ -113,6 +117,10 @@ fn Tally.use_spare_bars(edit self) {
   }
 }
 
+// This is one round on all that's unused. The aim is just to cut the most length, so a millimetre
+// of any piece has the same value. Which value doesn't matter, as no remainder or price is weighed
+// against it. Bars on sale pass for the rack's here, and `move_to_cheaper_bars` sees to their
+// prices.
 fn Tally.cut_what_is_short(edit self) {
   plan = @plan
   orders =

@@ -32,7 +32,9 @@ type Lot { row: Size, bars: Int, cuts: List<Cut>, remainder: Millimetres }
 // `bars` bars each take the cut's pieces, which changes their remainders as it says.
 type Move { bars: Int, cut: Cut, from: Millimetres, to: Millimetres }
 
-// For each remainder, `bars_left_with` has the number of bars, and `lots_left_with` their lots.
+// A plan whose pieces are being moved. Lots stay apart even if they come to be cut alike, since
+// each has its own turn to be emptied. For each remainder, `bars_left_with` has the number of bars,
+// and `lots_left_with` their lots.
 type Draft {
   plan: read Plan,
   lots: List<Lot> = [],
