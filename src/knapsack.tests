@@ -12,17 +12,17 @@ fn counts(items: [Item], capacity: Int, saving: Saving, allowed_steps: Int = 100
   }))
 }
 
-test "it finds an exact fit that taking the longest first would miss" {
+test "the knapsack search finds an exact fit that taking the longest first would miss" {
   expect counts([item(400, 2), item(300, 4)], 1000, no_saving) == [1, 2]
 }
 
-test "it leaves a piece out if that turns scrap into a remainder to save" {
+test "a piece is left out if that turns scrap into a remainder to save" {
   items = [item(650, 1), item(100, 1)]
   expect counts(items, 1000, Saving { least: 300, density: 0.5 }) == [1, 0]
   expect counts(items, 1000, Saving { least: 400, density: 0.5 }) == [1, 1]
 }
 
-test "with no steps to spend, it still fills the bar" {
+test "with no steps to spend, the bar is still filled" {
   expect counts([item(400, 2), item(300, 4), item(50, 3)], 1000, no_saving, 0) == [2, 0, 3]
 }
 
@@ -51,7 +51,7 @@ fn best_score(items: [Item], room: Int, saving: Saving, value: F64) -> F64 {
 }
 
 // The densities are in quarters, so that the floats are exact.
-test "it matches trying every fill" (
+test "the knapsack search matches trying every fill" (
   drawn: List<(Small, Small, Few)>,
   bar: Small,
   least: Small,

@@ -1,5 +1,6 @@
 import random
 import ./job { Saw }
+import ./needless_model
 import ./samples { bars, listing, oak, offcuts, order, pattern, usual_saw }
 
 fn patterns_of(plan: Plan) -> List<Pattern> { plan.layouts.map(layout => layout.pattern) }
@@ -48,7 +49,7 @@ test "a chain of bars, of which each frees the next, is followed in bulk" {
 }
 
 // This was found among random plans. Repeating just the latest pass is too slow for it.
-test "so is a cycle of several passes" {
+test "a cycle of several passes that free bars is followed in bulk" {
   orders = [
     order(750, 58_521_082),
     order(650, 27_568_064),
@@ -78,8 +79,8 @@ test "a mended plan has no needless bar, and is cheaper if it had one" {
   for _ in 0..200 {
     plan = samples.careless_plan(edit rng, most_bars: 4)
     better = mended(plan)
-    expect not samples.has_needless_bar(better)
-    expect if samples.has_needless_bar(plan) {
+    expect not needless_model.can_spare_a_bar(better)
+    expect if needless_model.can_spare_a_bar(plan) {
       Cost.of(better) < Cost.of(plan)
     } else {
       better == plan
@@ -87,7 +88,7 @@ test "a mended plan has no needless bar, and is cheaper if it had one" {
   }
 }
 
-test "plans of a hundred million bars are mended too" {
+test "plans of a hundred million bars are mended" {
   var rng = random.new(each(0..4))
   for _ in 0..200 {
     expect mended(samples.careless_plan(edit rng, most_bars: 100_000_000)) succeeds

@@ -1,5 +1,6 @@
 import random
 import ./job { Order, Saw, Stock }
+import ./needless_model
 import ./samples { bars, listing, oak, offcuts, order, pattern, usual_saw }
 
 // One bar has a piece of 3000, and leaves 997. The other has the given piece.
@@ -41,11 +42,11 @@ test "a hundred million bars are emptied into one at once" {
     == [pattern(1, 1, [(0, many + 1)])]
 }
 
-test "it agrees with moving the pieces one at a time" {
+test "the look for needless bars agrees with moving the pieces one at a time" {
   var rng = random.new(each(0..4)), found = 0
   for _ in 0..500 {
     plan = samples.careless_plan(edit rng, most_bars: 4)
-    expect has_needless_bar(plan) == samples.has_needless_bar(plan)
+    expect has_needless_bar(plan) == needless_model.can_spare_a_bar(plan)
     if has_needless_bar(plan) { found += 1 }
   }
 

@@ -3,8 +3,9 @@ import random
 import ./choosing { NoPlan }
 import ./cost { Cost }
 import ./job { Millimetres, Money }
+import ./needless_model
 import ./samples {
-  SmallJob, SmallPrices, Tens, bars, listing, oak, offcuts, order, pattern, usual_saw,
+  AnySizeJob, SmallJob, SmallPrices, Tens, bars, listing, oak, offcuts, order, pattern, usual_saw,
 }
 
 test "the old module cuts the longest piece first, from an offcut if it can" {
@@ -18,16 +19,10 @@ test "the old module's plan always passes the check" (job: SmallJob) {
   expect old_attempt(job.group(), job.saw()) is :passed(_)
 }
 
-test "it passes with lengths and counts of any size" (
-  orders: List<Order>,
-  rack: List<Stock>,
-  saw: Saw,
+test "the old module's plan passes the check with lengths and counts of any size" (
+  job: AnySizeJob,
 ) {
-  group = oak(
-    orders.map(it => Order { ..it, material: "oak" }),
-    rack.map(it => Stock { ..it, material: "oak" }),
-  )
-  expect old_attempt(group, saw) is :passed(_)
+  expect old_attempt(job.group(), job.saw) is :passed(_)
 }
 
 // Only the cheaper plan reaches the page, so this looks at both. Three lengths make orders compete.
@@ -154,6 +149,6 @@ test "the plan that's chosen has no needless bar, with or without a price list" 
     (group, saw, price_list) = loose_job(edit rng)
     choice = plan_group(group, saw, price_list)
     expect choice.rival is :beaten(_)
-    expect not samples.has_needless_bar(choice.plan)
+    expect not needless_model.can_spare_a_bar(choice.plan)
   }
 }

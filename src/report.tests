@@ -2,6 +2,7 @@ import ./job { Saw }
 import ./mending
 import ./old_module { OldModule }
 import ./planning
+import ./needless_model
 import ./samples { SmallJob, bars, listing, oak, offcuts, order, pattern, usual_saw }
 import ./search
 
@@ -15,7 +16,7 @@ test "the heading names the cheaper planner, and gives each planner's own cost" 
     []
   } else if by_search < by_old {
     ["  Planned by the search: {by_search} (the old module: {by_old})"]
-  } else if samples.has_needless_bar(old_plan) {
+  } else if needless_model.can_spare_a_bar(old_plan) {
     mended = Cost.of(mending.mended(old_plan))
     ["  Planned by the search: {mended} (the old module: {by_old})"]
   } else {

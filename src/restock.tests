@@ -13,7 +13,7 @@ test "a new offcut joins others of its length, and a row that's used up goes" {
   expect updated_rack(plan) == [bars(500, 1), offcuts(500, 3), offcuts(40, 1)]
 }
 
-test "it gains what's saved from bought bars, and never a bar that's on sale" {
+test "the updated rack gains what's saved from bought bars, and never a bar that's on sale" {
   group = oak([order(1497, 2)], [bars(1000, 1), offcuts(500, 1)])
   plan =
     Plan.checked(group, usual_saw, [pattern(2, 2, [(0, 1)])], [listing(2000, 9), listing(1000, 4)])

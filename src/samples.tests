@@ -63,33 +63,20 @@ pub fn SmallPrices.price_list(self) -> List<Listing> {
 
 pub fn SmallPrices.on_sale(self) -> List<Listing> { supplier.bars_on_sale(@price_list(), "oak") }
 
-// README.md's words for a needless bar, followed a piece at a time. It's for plans of a few bars.
-pub fn has_needless_bar(plan: Plan) -> Bool {
-  var remainders = List<Millimetres>()
-  for layout in plan.layouts { remainders.grow_by(layout.pattern.bars, layout.remainder) }
+// A job whose lengths and counts may be anywhere up to their limits.
+pub data AnySizeJob { orders: List<Order>, rack: List<Stock>, saw: Saw }
 
-  plan.layouts.any(layout => {
-    var pieces = List<Millimetres>(), others = copy remainders
-    for cut in layout.pattern.cuts {
-      pieces.grow_by(cut.count, plan.group.orders[cut.order].length)
-    }
-
-    others.remove(others.find(layout.remainder) else panic("it has its own remainder"))
-    for piece in reverse pieces.sorted() {
-      others.sort()
-      at = others.find_where(remainder => remainder >= piece) else return false
-      others[at] = max(others[at] - piece - plan.saw.kerf, 0)
-    }
-
-    stock = plan.supply.rows[layout.pattern.row]
-    is_bought = layout.pattern.row >= plan.group.rack.size
-    spared = if stock.kind == :bar { stock.length * 2 } else { stock.length }
-    is_bought or saved(remainders, plan.saw) - saved(others, plan.saw) <= spared
-  })
+pub fn AnySizeJob.group(self) -> Group {
+  oak(
+    @orders.map(it => Order { ..it, material: "oak" }),
+    @rack.map(it => Stock { ..it, material: "oak" }),
+  )
 }
 
-fn saved(remainders: [Millimetres], saw: Saw) -> Millimetres {
-  remainders.filter(remainder => remainder >= saw.keep).sum()
+// Just the first rows of each list, for tests that run the search.
+pub fn AnySizeJob.first_rows(self, orders: Size, rack: Size) -> Group {
+  group = @group()
+  oak(group.orders.first_items(orders), group.rack.first_items(rack))
 }
 
 // A sound plan whose bars are loosely filled. Its last row is bought, and a piece may be short.

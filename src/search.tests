@@ -1,6 +1,8 @@
 import ./job { Millimetres, Money, Order, Stock }
 import ./old_module { OldModule }
-import ./samples { SmallJob, SmallPrices, bars, listing, oak, offcuts, order, usual_saw }
+import ./samples {
+  AnySizeJob, SmallJob, SmallPrices, bars, listing, oak, offcuts, order, usual_saw,
+}
 import ./supplier
 
 test "later rounds find the plan that the first one misses" {
@@ -46,16 +48,8 @@ test "the search's plan always passes the check" (job: SmallJob) {
   _ = best_plan(job.group(), job.saw())
 }
 
-test "it passes with lengths and counts of any size" (
-  orders: List<Order>,
-  rack: List<Stock>,
-  saw: Saw,
-) {
-  group = oak(
-    orders.first_items(6).map(it => Order { ..it, material: "oak" }),
-    rack.first_items(6).map(it => Stock { ..it, material: "oak" }),
-  )
-  _ = best_plan(group, saw)
+test "the search's plan passes the check with lengths and counts of any size" (job: AnySizeJob) {
+  _ = best_plan(job.first_rows(orders: 6, rack: 6), job.saw)
 }
 
 fn workshop_job(edit rng: random.Rng) -> Group {
@@ -69,7 +63,7 @@ fn workshop_job(edit rng: random.Rng) -> Group {
 }
 
 // Falling back on the old plan would hide a search that had got worse, so this measures it alone.
-test "on ordinary jobs it is no dearer than the old module, and saves at least 2% in all" {
+test "on ordinary jobs the search is no dearer than the old module, and saves at least 2% in all" {
   var rng = random.new(7), old_total: i128 = 0, new_total: i128 = 0
   for _ in 0..20 {
     group = workshop_job(edit rng)
@@ -114,7 +108,7 @@ fn least_cost(pieces: [Int], rack: [Stock], edit loads: [Int]) -> Int? {
   best
 }
 
-test "on small jobs it costs within 0.1% of the best plans, in all" {
+test "on small jobs the search costs within 0.1% of the best plans, in all" {
   var rng = random.new(3), found: i128 = 0, least = 0
   for _ in 0..100 {
     var orders = List<Order>(), rack: List<Stock> = List.filled(4, bars(6000, 1))
@@ -151,7 +145,7 @@ fn find_least_short(pieces: [Int], edit rooms: [Int], short: Int, edit least: In
   find_least_short(pieces[1..], edit rooms, short + piece, edit least)
 }
 
-test "on small jobs with a scarce rack it cuts all that can be cut, whatever is worth saving" {
+test "on small jobs the search cuts all that a scarce rack can give, whatever is worth saving" {
   saw = Saw { ..usual_saw, keep: each(50, 300, 1_000_000) }
   var rng = random.new(5)
   for _ in 0..500 {
@@ -196,25 +190,20 @@ test "one longer bar is bought in place of two that are better value" {
   expect Cost.of(plan).to_pay == 1500
 }
 
-test "when it buys, its plan always passes the check" (job: SmallJob, prices: SmallPrices) {
+test "the search's purchase always passes the check" (job: SmallJob, prices: SmallPrices) {
   _ = best_purchase(best_plan(job.group(), job.saw()), prices.on_sale())
 }
 
-test "it passes with lengths, counts and prices of any size" (
-  orders: List<Order>,
-  rack: List<Stock>,
+test "the search's purchase passes the check with lengths, counts and prices of any size" (
+  job: AnySizeJob,
   price_list: List<Listing>,
-  saw: Saw,
 ) {
-  group = oak(
-    orders.first_items(6).map(it => Order { ..it, material: "oak" }),
-    rack.first_items(4).map(it => Stock { ..it, material: "oak" }),
-  )
+  (group, saw) = (job.first_rows(orders: 6, rack: 4), job.saw)
   listed = price_list.first_items(4).map(it => Listing { ..it, material: "oak" })
   _ = best_purchase(best_plan(group, saw), supplier.bars_on_sale(listed, "oak"))
 }
 
-test "it finds a plan when the supplier runs out, and prices are as far apart as they can be" {
+test "the search finds a plan when the supplier runs out, with prices as far apart as can be" {
   most = 1_000_000_000
   orders = [
     order(1_000_000, most),
@@ -302,7 +291,7 @@ fn drawn_purchase(edit rng: random.Rng, is_scarce: Bool) -> ((Int, Int), (Int, I
 }
 
 // README.md's figures are from 5,000 jobs drawn like these, and 5,000 like the next test's.
-test "on small jobs it cuts all that can be cut, and pays the least there is" {
+test "on small jobs the search cuts all that can be cut, and pays the least there is" {
   var rng = random.new(each(0..4))
   for _ in 0..50 {
     (found, least) = drawn_purchase(edit rng, is_scarce: false)
@@ -310,7 +299,7 @@ test "on small jobs it cuts all that can be cut, and pays the least there is" {
   }
 }
 
-test "it does so too when the supplier has only a few bars" {
+test "the search cuts the most and pays the least on small jobs with only a few bars on sale" {
   var rng = random.new(each(0..4))
   for _ in 0..50 {
     (found, least) = drawn_purchase(edit rng, is_scarce: true)

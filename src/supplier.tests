@@ -16,7 +16,7 @@ test "a row that's sold out doesn't count, even if it's the cheapest" {
   expect bars_on_sale(price_list, "oak") == [listing(3000, 9, 2)]
 }
 
-test "dearer rows of a length are on sale too, as far as the first that has plenty" {
+test "dearer rows of a length are on sale, as far as the first that has plenty" {
   price_list = [listing(3000, 16, 4), listing(3000, 15), listing(3000, 9, 2), listing(3000, 9, 2)]
   expect bars_on_sale(price_list, "oak")
     == [listing(3000, 9, 2), listing(3000, 9, 2), listing(3000, 15)]

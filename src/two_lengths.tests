@@ -48,7 +48,7 @@ fn least(sizes: [Int; 2], wanted: [Int; 2], singles: [(Int, Int)], kerf: Int) ->
   outcomes.min() else panic("cutting nothing is one way")
 }
 
-test "with any rack, it leaves the least short, and pays the least for that" (
+test "with any rack, a batch leaves the least short, and pays the least for that" (
   job: SmallJob,
   lengths: [Tens; 2],
   length_on_sale: Tens,
