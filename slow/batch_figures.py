@@ -13,7 +13,8 @@ from pathlib import Path
 sys.dont_write_bytecode = True
 sys.path.insert(0, str(Path(__file__).resolve().parent.parent / "test"))
 
-from audit import Listing, Order, Row, read_page, run, write_sheets
+from support.page import read_page
+from support.sheets import Listing, Order, Row, run, write_sheets
 
 JOBS, KERF, PRICE = 1000, 3, Decimal(22)
 

@@ -7,7 +7,9 @@ from decimal import Decimal
 
 sys.dont_write_bytecode = True
 
-from audit import PLENTY, Order, Quote, Row, audit, seen
+from support.cases import require_seen, seen
+from support.checks import audit
+from support.sheets import PLENTY, Order, Quote, Row
 
 
 def fills(bar, long, short, kerf):
@@ -86,5 +88,4 @@ for kerf in [0, 3, Decimal("3.25")]:
         cost = outcomes[name][0].cost
         assert (cost.short, cost.to_pay) == (0, batch[3]), (batch, cost)
 
-for case in ["bars are bought", "the rack is enough"]:
-    assert seen[case], f"no job had this case: {case}"
+require_seen("bars are bought", "the rack is enough")
