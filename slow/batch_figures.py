@@ -7,6 +7,7 @@ to work, so a shortage is a miss, and so is a bar that's bought beyond that plan
 
 import random
 import sys
+from collections import namedtuple
 from decimal import Decimal
 from pathlib import Path
 
@@ -14,9 +15,12 @@ sys.dont_write_bytecode = True
 sys.path.insert(0, str(Path(__file__).resolve().parent.parent / "test"))
 
 from support.page import read_page
-from support.sheets import Listing, Order, Row, run, write_sheets
+from support.sheets import Job, Listing, Order, PriceList, Row, run, write_sheets
 
 JOBS, KERF, PRICE = 1000, 3, Decimal(22)
+
+# Each order is a length and a quantity. The known plan cuts all the bars that are `held`, and `to_buy` more.
+KnownJob = namedtuple("KnownJob", "orders rack_length held sale_length to_buy")
 
 
 def tight_pattern(rng, lengths, bar):
@@ -34,7 +38,6 @@ def tight_pattern(rng, lengths, bar):
 
 
 def known_job(rng, kinds, is_buying):
-    """Returns (length, quantity) for each order, the rack's length and bars, and the length and bars bought."""
     while True:
         lengths = rng.sample(range(300, 2500, 10), kinds)
         in_rack, on_sale = rng.sample(range(4000, 6500, 100), 2)
@@ -43,15 +46,19 @@ def known_job(rng, kinds, is_buying):
         quantities = [sum(counts[at] * bars for counts, bars in from_rack + bought) for at in range(kinds)]
         if all(100 <= quantity <= 999 for quantity in quantities):
             held, to_buy = (sum(bars for _, bars in part) for part in (from_rack, bought))
-            return list(zip(lengths, quantities)), in_rack, held, on_sale, to_buy
+            return KnownJob(list(zip(lengths, quantities)), in_rack, held, on_sale, to_buy)
 
 
-def costs(jobs, *options):
-    orders = [Order(f"m{at}", *order, "") for at, job in enumerate(jobs) for order in job[0]]
-    rack = [Row(f"m{at}", "bar", *job[1:3]) for at, job in enumerate(jobs)]
-    write_sheets(orders, rack, [Listing(f"m{at}", job[3], PRICE) for at, job in enumerate(jobs)])
-    headings = read_page(run(KERF, 300, *options).stdout)[0]
-    return [headings[f"m{at}"].cost for at in range(len(jobs))]
+def costs(jobs, is_buying):
+    """Plans them all in one run, each as a material of its own."""
+    by_name = {f"m{at}": job for at, job in enumerate(jobs)}
+    orders = [Order(name, *order, "") for name, job in by_name.items() for order in job.orders]
+    rack = [Row(name, "bar", job.rack_length, job.held) for name, job in by_name.items()]
+    price_list = PriceList([Listing(name, job.sale_length, PRICE) for name, job in by_name.items()], False)
+    whole = Job(orders, rack, KERF, 300, price_list if is_buying else None)
+    write_sheets(whole)
+    headings = read_page(run(whole).stdout).headings
+    return [headings[name].cost for name in by_name]
 
 
 def summary(misses):
@@ -66,6 +73,7 @@ rng = random.Random(1)
 print("| Lengths | Jobs left short, and by how much of their length | Jobs that paid more than the known plan |")
 for kinds in range(2, 6):
     fitting, buying = ([known_job(rng, kinds, is_buying) for _ in range(JOBS)] for is_buying in (False, True))
-    short = [cost.short / sum(length * count for length, count in job[0]) for job, cost in zip(fitting, costs(fitting))]
-    extra = [cost.to_pay / (job[4] * PRICE) - 1 for job, cost in zip(buying, costs(buying, "--buy", "prices.csv"))]
+    ordered = [sum(length * count for length, count in job.orders) for job in fitting]
+    short = [cost.short / length for length, cost in zip(ordered, costs(fitting, is_buying=False))]
+    extra = [cost.to_pay / (job.to_buy * PRICE) - 1 for job, cost in zip(buying, costs(buying, is_buying=True))]
     print(f"| {kinds} | {summary(short)} | {summary(extra)} |")

@@ -8,18 +8,18 @@ sys.dont_write_bytecode = True
 
 from support.cases import require_seen
 from support.checks import audit_with_prices
-from support.jobs import crowded_job, drawn_prices, extreme_job, random_job
+from support.jobs import crowded_job, extreme_job, random_job, with_prices
 
 rng = random.Random(1)
 for _ in range(25):
     for job in [random_job(rng, 3, rng.randint(0, 20), rng.randint(0, 12), 6, 2), crowded_job(rng)]:
-        audit_with_prices(*job, drawn_prices(rng, job[0], rng.randint(0, 10)))
-    orders, rack, kerf, keep = extreme_job(rng)
-    orders = [order._replace(material=order.material.replace("SHORT", "TO BUY")) for order in orders]
-    audit_with_prices(orders, rack, kerf, keep, drawn_prices(rng, orders, 8, is_extreme=True))
+        audit_with_prices(with_prices(rng, job, rng.randint(0, 10)))
+    job = extreme_job(rng)
+    orders = [order._replace(material=order.material.replace("SHORT", "TO BUY")) for order in job.orders]
+    audit_with_prices(with_prices(rng, job._replace(orders=orders), 8, is_extreme=True))
 
 for job in [random_job(rng, 2, 200, 50, 10**9, 10**8), random_job(rng, 1, 5000, 1000, 10, 1000)]:
-    audit_with_prices(*job, drawn_prices(rng, job[0], 20))
+    audit_with_prices(with_prices(rng, job, 20))
 
 require_seen(
     "the search wins when buying",

@@ -2,7 +2,7 @@
 
 from decimal import Decimal
 
-from .sheets import Listing, Order, Quote, Row
+from .sheets import Job, Listing, Order, PriceList, Row
 
 
 def random_job(rng, materials, order_rows, offcut_rows, most_pieces, most_bars):
@@ -18,7 +18,7 @@ def random_job(rng, materials, order_rows, offcut_rows, most_pieces, most_bars):
     ]
     rack = [Row(name, "bar", Decimal(size), rng.randint(0, most_bars)) for name in names for size in (4000, 6000)]
     rack += [Row(rng.choice(names), "offcut", length(3000), rng.randint(1, 2)) for _ in range(offcut_rows)]
-    return orders, rack, rng.choice([0, 3, Decimal("3.25")]), rng.choice([1, 300, 1000])
+    return Job(orders, rack, rng.choice([0, 3, Decimal("3.25")]), rng.choice([1, 300, 1000]))
 
 
 def crowded_job(rng):
@@ -29,7 +29,7 @@ def crowded_job(rng):
         Row(rng.choice(names), rng.choice(["bar", "offcut"]), Decimal(rng.randint(1, 4) * 500), rng.randint(0, 3))
         for _ in range(6)
     ]
-    return orders, rack, rng.choice([0, 3, 50]), rng.choice([50, 300])
+    return Job(orders, rack, rng.choice([0, 3, 50]), rng.choice([50, 300]))
 
 
 def extreme_job(rng):
@@ -45,12 +45,12 @@ def extreme_job(rng):
     labels = ["", *(f'"Tür", no. {at}' for at in range(9))]
     orders = [Order(rng.choice(names), length(), count(), label) for label in labels]
     rack = [Row(rng.choice(names), rng.choice(["bar", "offcut"]), length(), count()) for _ in range(10)]
-    return orders, rack, rng.choice([0, 3, length()]), length()
+    return Job(orders, rack, rng.choice([0, 3, length()]), length())
 
 
-def drawn_prices(rng, orders, rows, is_extreme=False):
-    """Lengths are often repeated, and may be too short for some pieces."""
-    names = sorted({order.material for order in orders} | {"zinc"})
+def with_prices(rng, job, rows, is_extreme=False):
+    """Adds a price list. Its lengths are often repeated, and may be too short for some pieces."""
+    names = sorted({order.material for order in job.orders} | {"zinc"})
 
     def amount():
         return Decimal(rng.choice([1, 10**8, int(10 ** rng.uniform(0, 8))])) / 100
@@ -61,14 +61,16 @@ def drawn_prices(rng, orders, rows, is_extreme=False):
         length = rng.randint(1, 12) * 500
         return Listing(rng.choice(names), Decimal(length), Decimal(length * rng.randint(30, 50) // 100) / 100)
 
-    return [listing() for _ in range(rows)]
+    return job._replace(price_list=PriceList([listing() for _ in range(rows)], has_available_column=False))
 
 
-def with_limits(rng, price_list, most):
+def with_limits(rng, job, most):
     """Adds the column `available`, and lists some lengths again, at the same price or another."""
-    again = [row._replace(price=rng.choice([row, rng.choice(price_list)]).price) for row in price_list[::2]]
+    listings = job.price_list.listings
+    again = [row._replace(price=rng.choice([row, rng.choice(listings)]).price) for row in listings[::2]]
 
     def available():
-        return rng.randint(1, most) if rng.random() < 0.7 else rng.choice([0, 0, "", 10**9])
+        return rng.randint(1, most) if rng.random() < 0.7 else rng.choice([0, 0, None, 10**9])
 
-    return [Quote(*row, available()) for row in price_list + again]
+    limited = [row._replace(available=available()) for row in listings + again]
+    return job._replace(price_list=PriceList(limited, has_available_column=True))

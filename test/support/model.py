@@ -2,20 +2,24 @@
 
 import sys
 from bisect import bisect_left
-from collections import Counter, defaultdict
+from collections import Counter, defaultdict, namedtuple
 from decimal import Decimal
 from pathlib import Path
 
 from .cases import seen
-from .page import Cost
-from .sheets import PLENTY, Quote, Row
+from .page import Cost, Piece
+from .sheets import PLENTY, Row
 
 sys.path.insert(0, str(Path(__file__).resolve().parents[2] / "legacy"))
 
 import cutlist
 
+Sawing = namedtuple("Sawing", "is_bought kind length bars pieces")
+OldPlan = namedtuple("OldPlan", "cost saw_list")
+
 
 def tally(rack):
+    """Counts the bars of each material, kind and length."""
     held = Counter()
     for row in rack:
         held[row.material, row.kind, row.length] += row.count
@@ -27,42 +31,39 @@ def worth(kind, length):
 
 
 def piece_of(order):
-    return order.material, order.length, order.label
+    return Piece(order.material, order.length, order.label)
 
 
-def quotes_on_sale(price_list, lacking):
-    """Returns {material: its rows that may be bought from}, in the order of TO BUY."""
-    quotes = [Quote(*row[:3], PLENTY) if getattr(row, "available", "") == "" else row for row in price_list]
+def listings_on_sale(job, lacking):
+    """Returns {material: its listings that may be bought from}, in the order of TO BUY."""
+    listings = job.price_list.listings if job.price_list else []
     on_sale, plentiful = defaultdict(list), set()
-    for quote in sorted(quotes, key=lambda it: (-it.length, it.price, -it.available)):
-        if quote.material in lacking and quote[:2] not in plentiful:
-            seen["a row is sold out"] += quote.available == 0
-            on_sale[quote.material].append(quote)
-            if quote.available == PLENTY:
-                plentiful.add(quote[:2])
+    for listing in sorted(listings, key=lambda it: (-it.length, it.price, -it.bars_on_sale)):
+        if listing.material in lacking and (listing.material, listing.length) not in plentiful:
+            seen["a row is sold out"] += listing.bars_on_sale == 0
+            on_sale[listing.material].append(listing)
+            if listing.bars_on_sale == PLENTY:
+                plentiful.add((listing.material, listing.length))
     return on_sale
 
 
-def old_plan(orders, rack, quotes, kerf, keep):
-    """Returns the old module's cost, and its saw list as (is_bought, kind, length, bars, pieces) for each pattern.
-
-    `quotes` has the rows that may be bought from.
-    """
-    on_sale = [Row("", "bar", quote.length, quote.available) for quote in quotes]
+def old_plan(orders, rack, on_sale, kerf, keep):
+    """Takes one material's rows, and those of its listings that may be bought from."""
+    sale_rows = [Row("", "bar", listing.length, listing.bars_on_sale) for listing in on_sale]
     to_pay, spent, saw_list = 0, 0, []
-    for is_bought, rows in [(False, rack), (True, on_sale)]:
+    for is_bought, rows in [(False, rack), (True, sale_rows)]:
         made = Counter()
-        for stock, bars, cuts in cutlist.longest_first(orders, rows, kerf):
-            row = rows[stock]
+        for number, bars, cuts in cutlist.longest_first(orders, rows, kerf):
+            row = rows[number]
             made.update({at: bars * count for at, count in cuts})
             remainder = row.length - sum((orders[at].length + kerf) * count for at, count in cuts)
-            to_pay += bars * quotes[stock].price if is_bought else 0
+            to_pay += bars * on_sale[number].price if is_bought else 0
             spent += bars * (worth(row.kind, row.length) - (remainder / 2 if remainder >= keep else 0))
             pieces = Counter({piece_of(orders[at]): count for at, count in cuts})
-            saw_list.append((is_bought, row.kind, row.length, bars, pieces))
+            saw_list.append(Sawing(is_bought, row.kind, row.length, bars, pieces))
         orders = [order._replace(quantity=order.quantity - made[at]) for at, order in enumerate(orders)]
     short = sum(order.length * order.quantity for order in orders)
-    return Cost(short, to_pay, spent, sum(bars for *_, bars, _ in saw_list)), saw_list
+    return OldPlan(Cost(short, to_pay, spent, sum(sawing.bars for sawing in saw_list)), saw_list)
 
 
 def is_needless(bar, bars_left_with, lengths, kerf, keep):

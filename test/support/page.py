@@ -7,9 +7,15 @@ from decimal import Decimal
 
 from .sheets import Row
 
+Piece = namedtuple("Piece", "material length label")
+
+# `bars` bars that are cut alike. `pieces` counts the Pieces from each, and `fate` is what becomes of its remainder.
 Bar = namedtuple("Bar", "material is_bought kind length bars pieces blade fate remainder")
 Cost = namedtuple("Cost", "short to_pay spent bars")  # These compare as README.md says that plans do.
 Heading = namedtuple("Heading", "planner cost rival rival_cost")
+
+# `headings` is by material, `to_buy` has that section's lines, and `short` counts Pieces.
+Page = namedtuple("Page", "headings bars to_buy short updated_rack")
 
 OLD, SEARCH = "the old module", "the search"
 COST = r"cost (\S+) from (\d+) (bars?)(?:, (\d+\.\d\d) to pay)?(?:, (\S+) short)?"
@@ -21,10 +27,6 @@ def read_cost(spent, bars, noun, to_pay, short):
 
 
 def read_page(page):
-    """Returns each material's heading, the bars, TO BUY's lines, the short pieces and the updated rack.
-
-    A piece is (material, length, label).
-    """
     # A material may be named like one of these titles, but then "Planned by" comes next.
     page, sheet = page.rsplit("\nUPDATED RACK\n", 1)
     saw_list, *rest = re.split(r"\nSHORT\n(?!  Planned by )", page)
@@ -43,7 +45,7 @@ def read_page(page):
             source = found[1] == "Buy", found[3], Decimal(found[5])
             assert bool(found[4]) == bool(found[6]) == (count > 1), line
         elif found := re.fullmatch(r"    ([1-9]\d*) x (\S+)(?:  (.+))?", line):
-            pieces[material, Decimal(found[2]), found[3] or ""] += int(found[1])
+            pieces[Piece(material, Decimal(found[2]), found[3] or "")] += int(found[1])
         elif found := re.fullmatch(r"    blade (\S+), (save|scrap|nothing) (\S+)", line):
             remainder = 0 if found[2] == "nothing" else Decimal(found[3])
             bars.append(Bar(material, *source, count, pieces, Decimal(found[1]), found[2], remainder))
@@ -54,8 +56,8 @@ def read_page(page):
     short = Counter()
     for line in shortages.splitlines():
         found = re.fullmatch(r"  (.+): ([1-9]\d*) x (\S+)(?:  (.+))?", line)
-        short[found[1], Decimal(found[3]), found[4] or ""] += int(found[2])
+        short[Piece(found[1], Decimal(found[3]), found[4] or "")] += int(found[2])
 
     rows = list(csv.reader(sheet.splitlines()))[1:]
     updated = [Row(name, kind, Decimal(length), int(count)) for name, kind, length, count in rows]
-    return headings, bars, to_buy.splitlines(), short, updated
+    return Page(headings, bars, to_buy.splitlines(), short, updated)

@@ -6,11 +6,11 @@ import random
 import subprocess
 from collections import namedtuple
 
-Order = namedtuple("Order", "material length quantity label")
-Listing = namedtuple("Listing", "material length price")
-Quote = namedtuple("Quote", "material length price available")  # `available` may be "".
-
 PLENTY = 10**9
+
+Order = namedtuple("Order", "material length quantity label")
+PriceList = namedtuple("PriceList", "listings has_available_column")
+Job = namedtuple("Job", "orders rack kerf keep price_list", defaults=[None])
 
 mess = random.Random(2)
 
@@ -19,18 +19,33 @@ class Row(namedtuple("Row", "material kind length count")):
     is_offcut = property(lambda self: self.kind == "offcut")
 
 
-def write_sheets(orders, rack, price_list):
-    """Writes the files as people do: columns in any order, one that isn't ours, and stray spaces."""
-    listed = type(price_list[0]) if price_list else Listing
-    for name, kind, rows in [("orders.csv", Order, orders), ("rack.csv", Row, rack), ("prices.csv", listed, price_list)]:
-        columns = mess.sample([*kind._fields, "note"], len(kind._fields) + 1)
-        with open(name, "w", newline="", encoding="utf-8") as file:
-            sheet = csv.writer(file, lineterminator=mess.choice(["\n", "\r\n"]))
-            sheet.writerow(columns)
-            for row in rows:
-                sheet.writerow(mess.choice(["{}", " {} "]).format(getattr(row, it, 7)) for it in columns)
+class Listing(namedtuple("Listing", "material length price available", defaults=[None])):
+    """`available` is None if the price list doesn't say."""
+
+    bars_on_sale = property(lambda self: PLENTY if self.available is None else self.available)
 
 
-def run(kerf, keep, *options, stdout=subprocess.PIPE):
-    command = [os.environ["PROGRAM"], "orders.csv", "rack.csv", "--kerf", str(kerf), "--keep", str(keep)]
-    return subprocess.run([*command, *options], stdout=stdout, stderr=subprocess.PIPE, encoding="utf-8")
+def write_sheet(name, columns, rows):
+    """Writes the file as people do: columns in any order, one that isn't ours, and stray spaces."""
+    columns = mess.sample([*columns, "note"], len(columns) + 1)
+    with open(name, "w", newline="", encoding="utf-8") as file:
+        sheet = csv.writer(file, lineterminator=mess.choice(["\n", "\r\n"]))
+        sheet.writerow(columns)
+        for row in rows:
+            cells = {column: "" if cell is None else cell for column, cell in row._asdict().items()} | {"note": 7}
+            sheet.writerow(mess.choice(["{}", " {} "]).format(cells[column]) for column in columns)
+
+
+def write_sheets(job):
+    listings, has_available_column = job.price_list or PriceList([], False)
+    write_sheet("orders.csv", Order._fields, job.orders)
+    write_sheet("rack.csv", Row._fields, job.rack)
+    write_sheet("prices.csv", Listing._fields if has_available_column else ["material", "length", "price"], listings)
+
+
+def run(job, stdout=subprocess.PIPE):
+    """Runs the program on the files that `write_sheets` wrote for the job."""
+    command = [os.environ["PROGRAM"], "orders.csv", "rack.csv", "--kerf", str(job.kerf), "--keep", str(job.keep)]
+    if job.price_list is not None:
+        command += ["--buy", "prices.csv"]
+    return subprocess.run(command, stdout=stdout, stderr=subprocess.PIPE, encoding="utf-8")
