@@ -31,10 +31,7 @@ None.
   1,000,000, to at most two decimal places.
 - Plain spaces and tabs around a material's name are dropped, but a non-breaking space is part of it.
   A name can't hold control characters, or be only spaces of any kind.
-- Materials match only if they're spelled alike. A row of the rack or the price list that matches no
-  order is passed over without a word.
-- Columns with other names are ignored, even if two differ only in their capitals.
-- If `--kerf` or `--keep` is given twice, the last one counts.
+- A row of the rack or the price list that matches no order is passed over without a word.
 - The price list is read by the same rules as the rack. A missing or bad list is bad input, even if
   nothing needs buying.
 

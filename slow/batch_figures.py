@@ -1,5 +1,5 @@
 #!/usr/bin/env python3
-"""Measures README.md's figures for batches of two to five lengths, each ordered in hundreds.
+"""Measures MEASUREMENTS.md's figures for batches of two to five lengths, each ordered in hundreds.
 
 Run it in an empty folder, with the built program's path in PROGRAM. Each job is built from a plan that's known
 to work, so a shortage is a miss, and so is a bar that's bought beyond that plan's. A better plan may exist.

@@ -290,7 +290,6 @@ fn drawn_purchase(edit rng: random.Rng, is_scarce: Bool) -> ((Int, Int), (Int, I
   }
 }
 
-// README.md's figures are from 5,000 jobs drawn like these, and 5,000 like the next test's.
 test "on small jobs the search cuts all that can be cut, and pays the least there is" {
   var rng = random.new(each(0..4))
   for _ in 0..50 {
