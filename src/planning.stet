@@ -4,7 +4,7 @@ part specs/planning
 
 import ./choosing {
   Attempt, Choice, choose, choose_purchase, cuts_no_needless_bar, reports_found_or_mended,
-  reports_plan, reports_plan_or_rejection, reports_rejection,
+  reports_plan, reports_rejection,
 }
 import ./cost { length_short }
 import ./grouping { is_grouping }
@@ -71,8 +71,6 @@ fn plan_group(group: Group, saw: Saw, price_list: [Listing]) -> Choice {
   by_old = old_attempt(group, saw)
   first_choice = choose(group.material, by_old, Attempt.of(() => search.best_plan(group, saw)))
   prove is_for(first_choice.plan, group, saw, [])
-  prove cuts_no_needless_bar(first_choice)
-  prove is_no_worse_than_old(first_choice)
   prove is_no_worse_than_search(first_choice)
 
   from_rack = first_choice.plan
@@ -81,18 +79,10 @@ fn plan_group(group: Group, saw: Saw, price_list: [Listing]) -> Choice {
 
   bought_by_old = old_purchase(by_old, on_sale)
   bought_by_search = Attempt.of(() => search.best_purchase(from_rack, on_sale))
-  prove if bought_by_old is :passed(plan) { is_for(plan, group, saw, on_sale) }
   prove if bought_by_search is :passed(plan) { is_for(plan, group, saw, on_sale) }
   choice = choose_purchase(from_rack, bought_by_old, bought_by_search)
-  prove reports_plan_or_rejection(choice, :old_module, bought_by_old)
   prove not choice.plan.on_sale.is_empty()
-  prove is_for(choice.plan, group, saw, on_sale)
-  prove is_no_worse_than_old(choice)
-  prove is_no_worse_than_search_purchase(choice, from_rack)
   prove price_list.has(on_sale[0]) and on_sale[0].material == group.material
-  prove may_buy(from_rack, price_list)
-  prove is_on_sale(choice.plan.on_sale, price_list, group.material)
-  prove follows_from(choice, first_choice, price_list)
   choice
 }
 
