@@ -40,10 +40,13 @@ pub data Saw { kerf: LengthOrZero, keep: Length }
 
 pub fn Saw.saves(self, remainder: Millimetres) -> Bool { remainder >= @keep }
 
-// The shortest bar that gives these pieces, which are listed as lengths and counts. The blade needs
-// room between them, but not after the last.
-pub fn Saw.length_needed(self, pieces: [(Length, Int)]) -> Millimetres {
-  pieces.sum(((length, count)) => (length + @kerf) * count) - @kerf
+// The shortest bar that gives these cuts, where `pieces_of` has each one's length and count. The
+// blade needs room between the pieces, but not after the last.
+pub fn Saw.length_needed<T>(self, cuts: [T], pieces_of: fn(T) -> (Length, Int)) -> Millimetres {
+  cuts.sum(cut => {
+    (length, count) = pieces_of(cut)
+    (length + @kerf) * count
+  }) - @kerf
 }
 
 pub Order is csv.Csv

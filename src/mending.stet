@@ -6,7 +6,7 @@
 import ./cost { Cost, is_cheaper }
 import ./job { Group, Order, Stock }
 import ./needless { has_needless_bar }
-import ./plan { Cut, Pattern, Plan, is_for, pieces_of }
+import ./plan { Cut, Pattern, Plan, is_for, length_needed }
 import ./round { Ratings }
 
 // A pass gave no cheaper plan, though there's still a needless bar.
@@ -159,7 +159,7 @@ fn Tally.cheaper_row(self, pattern: Pattern) -> Size? {
   if not @plan.supply.is_bought(pattern.row) { return none }
 
   price = @plan.price(pattern.row)
-  needed = @plan.saw.length_needed(pieces_of(pattern.cuts, @plan.group.orders))
+  needed = length_needed(pattern.cuts, @plan.group.orders, @plan.saw)
   var rows = List<Size>()
   for row, stock in @plan.supply.rows {
     if @unused[row] > 0 and stock.length >= needed and @plan.price(row) < price { rows.push(row) }

@@ -1,6 +1,6 @@
 // A checked plan. A planner only proposes patterns, and a Plan is the one way from those to a saw
 // list, so no planner has to be trusted.
-import ./job { Count, Group, Length, LengthOrZero, Listing, Millimetres, Order, Saw }
+import ./job { Count, Group, LengthOrZero, Listing, Millimetres, Order, Saw }
 import ./supply { Supply, is_rack_row, is_supply, row_of_listing }
 
 pub type Positive = Count where it >= 1
@@ -353,14 +353,14 @@ fn could_take(cuts: [Cut], group: Group, supply: Supply, unused: [Count], saw: S
   require every cut in cuts { cut.order < group.orders.size }
   claim result == not fits_none_unused(cuts, group, unused, saw)
 
-  needed = saw.length_needed(pieces_of(cuts, group.orders))
+  needed = length_needed(cuts, group.orders, saw)
   prove needed.units
     == pieces_length(cuts, group.orders) + (cuts.sum(cut => cut.count) - 1) * saw.kerf.units
   supply.rack_holds(needed, unused)
 }
 
-pub fn pieces_of(cuts: [Cut], orders: [Order]) -> List<(Length, Int)> {
-  cuts.map(cut => (orders[cut.order].length, cut.count))
+pub fn length_needed(cuts: [Cut], orders: [Order], saw: Saw) -> Millimetres {
+  saw.length_needed(cuts, cut => (orders[cut.order].length, cut.count))
 }
 
 // Whether a bar that's bought is still on sale for less.

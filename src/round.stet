@@ -72,7 +72,7 @@ fn Round.next_row(self, offers: [Offer?]) -> Size? {
   if not @supply.is_bought(row) { return row }
 
   offer = offers[row] else panic("the best row has an offer")
-  needed = @saw.length_needed(offer.fill.picks.map(pick => (@lengths[pick.item], pick.count)))
+  needed = @saw.length_needed(offer.fill.picks, pick => (@lengths[pick.item], pick.count))
   if not @supply.rack_holds(needed, @held) { return row }
   best_row(@supply.rack_part(offers)) else row
 }
@@ -88,8 +88,8 @@ fn Round.new(group: Group, saw: Saw, ratings: Ratings, on_sale: [Listing]) -> Ro
     if order.quantity > 0 { by_length.get_or_insert(order.length, []).push(at) }
   }
 
-  lengths = by_length.keys().sorted_by(it => (-ratings.densities[it], -it.units))
-  var items = List<Item>(), queues = List<List<Size>>()
+  var lengths = by_length.keys(), items = List<Item>(), queues = List<List<Size>>()
+  lengths.sort_by(it => (-ratings.densities[it], -it.units))
   for length in lengths {
     queue = by_length[length]
     available = queue.sum(at => group.orders[at].quantity)
